@@ -1,0 +1,20 @@
+// Where the simulated disk's sectors are really kept. Nothing here takes simulated time.
+import io
+import ./sector { Sector }
+
+// A position counts sectors from the start of track 0. After a power cut, each write since the last
+// sync may be whole, torn or missing.
+pub port Medium {
+  read(position: Size) readonly -> Sector fails io.Error
+  write(position: Size, sector: Sector) keeps fails io.Error
+  sync() keeps fails io.Error
+}
+
+// A disk that lasts only for this run.
+pub data Memory { sectors: List<Sector> }
+
+pub Memory is Medium {
+  fn read(self, position: Size) -> Sector { @sectors[position] }
+  fn write(edit self, position: Size, sector: Sector) { @sectors[position] = sector }
+  fn sync(self) {}
+}

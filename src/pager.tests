@@ -1,0 +1,60 @@
+import ./disks { blank_disk, filled, page_of, small_layout, small_shape }
+
+with Medium = blank_disk()
+
+fn at(track: Int, sector: Int) -> Address { Address { track, sector } }
+
+fn ruin(address: Address) { Medium.write(small_shape.position(address), [0; 512]) }
+
+fn reopened(number: PageNumber) -> Page {
+  var pager = Pager.open(small_layout())
+  pager.read(number)
+}
+
+test "a commit is found again, though its pages haven't gone home" {
+  var pager = Pager.open(small_layout())
+  _ = pager.commit(filled([2, 15], 7))
+  _ = pager.commit(filled([2], 8))
+  expect pager.read(2) == page_of(8)
+  expect [reopened(2), reopened(15), reopened(3)] == [page_of(8), page_of(7), page_of(0)]
+}
+
+test "a commit goes wherever the head is" {
+  var pager = Pager.open(small_layout())
+  _ = pager.read(4)  // Its home is sector 0 of track 1, just before a spare.
+  expect pager.commit(filled([4], 1))
+    == Receipt { serial: 1, addresses: [at(1, 1)], journal_us: 100 }
+
+  // Track 2's sector 2 comes too soon for the move, and so does sector 3 of track 3. Sector 3 of
+  // track 0 can be reached, and comes before this track's sector 4.
+  expect pager.commit(filled([4], 2))
+    == Receipt { serial: 2, addresses: [at(0, 3)], journal_us: 200 }
+}
+
+test "a commit that lacks an entry is dropped, and its serial isn't used again" {
+  var pager = Pager.open(small_layout())
+  _ = pager.commit(filled([1], 1))
+  ruin(pager.commit(filled([1, 2], 2)).addresses[0])
+
+  pager = Pager.open(small_layout())
+  expect [pager.read(1), pager.read(2)] == [page_of(1), page_of(0)]
+  expect pager.commit(filled([3], 3)).serial == 3
+  expect [reopened(1), reopened(2), reopened(3)] == [page_of(1), page_of(0), page_of(3)]
+}
+
+test "damage to an earlier commit or to a home is reported" {
+  var pager = Pager.open(small_layout())
+  earlier = pager.commit(filled([1], 1))
+  _ = pager.commit(filled([2], 2))
+  ruin(pager.layout.homes[5])
+  expect pager.read(5) fails Damage.bad_page(5)
+  ruin(earlier.addresses[0])
+  expect Pager.open(small_layout()) fails Damage.lost_record(1)
+}
+
+test "a commit that the journal can't hold is refused" {
+  var pager = Pager.open(small_layout())
+  expect pager.commit(filled([0, 1, 2, 3, 4, 5, 6], 1)) fails TooLarge { pages: 7, most: 6 }
+  _ = pager.commit(filled([0, 1, 2, 3, 4, 5], 1))
+  expect reopened(5) == page_of(1)
+}
