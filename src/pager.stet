@@ -1,4 +1,5 @@
-// Reads and commits pages. A commit goes to whichever spares are about to pass under the head.
+// Reads and commits pages. A commit goes to whichever spares are about to pass under the head, and
+// a sweep carries its pages home later. A checkpoint ends the sweep, and frees the spares.
 import ./drive { Address, Drive, Micros }
 import ./layout { Layout }
 import ./medium { Medium }
@@ -26,8 +27,19 @@ pub TooLarge is Shown {
   }
 }
 
-// What a commit did.
-pub data Receipt { serial: Serial, addresses: List<Address>, journal_us: Micros }
+pub data Receipt {
+  serial: Serial,
+  addresses: List<Address>,
+  journal_us: Micros,
+  forced_sweep: Sweep? = none,  // one that came first, because the spares had run out
+}
+
+pub data Sweep {
+  carried: Int,
+  left: Int,  // the pages that there wasn't time for
+  checkpoint: Address?,
+  elapsed_us: Micros,
+}
 
 pub fn Pager.open(layout: Layout) -> Pager {
   found = mount.recover(layout)
@@ -55,9 +67,10 @@ pub fn Pager.read(edit self, number: PageNumber) -> Page {
 pub fn Pager.commit(edit self, pages: Map<PageNumber, Page>) -> Receipt {
   require not pages.is_empty(), pages.all((number, _) => number < @page_count())
 
-  // One spare always stays free, for the checkpoint that frees the others.
-  most = @spares.free.size - 1
+  // One spare holds the last checkpoint, and one always stays free for the next.
+  most = @spares.all.size - 2
   if pages.size > most { fail TooLarge { pages: pages.size, most } }
+  forced_sweep: Sweep? = if pages.size >= @spares.free.size { @sweep() } else { none }
 
   began = @drive.now
   serial = @take_serial()
@@ -74,7 +87,62 @@ pub fn Pager.commit(edit self, pages: Map<PageNumber, Page>) -> Receipt {
   Medium.sync()
   @tip = serial
   for number, page in pages { @away[number] = Version { number, serial, page } }
-  Receipt { serial, addresses, journal_us: @drive.now - began }
+  Receipt { serial, addresses, journal_us: @drive.now - began, forced_sweep }
+}
+
+// Lets this much time pass, and sweeps for as much of it as that takes.
+pub fn Pager.idle(edit self, duration: Micros) -> Sweep {
+  deadline = @drive.now + duration
+  sweep = @sweep(deadline)
+  @drive.rest_until(deadline)
+  sweep
+}
+
+// Carries pages home in one pass across the disk, and then writes a checkpoint. It stops before any
+// write that would end after the deadline.
+pub fn Pager.sweep(edit self, deadline: Micros? = none) -> Sweep {
+  began = @drive.now
+  waiting = @away.size
+  numbers = Map.of(@away.keys(), number => (@layout.homes[number], number))
+  for home in @drive.plan_pass(numbers.keys()) {
+    if not @has_time_for(home, deadline) { break }
+    @carry_home(numbers[home])
+  }
+
+  var checkpoint: Address? = none
+  has_commits = @spares.held.size > 1
+  if has_commits and @away.is_empty() and @has_time_for(@spares.soonest(@drive), deadline) {
+    checkpoint = @write_checkpoint()
+  }
+
+  Sweep {
+    carried: waiting - @away.size,
+    left: @away.size,
+    checkpoint,
+    elapsed_us: @drive.now - began,
+  }
+}
+
+fn Pager.has_time_for(self, address: Address, deadline: Micros?) -> Bool {
+  some(time) = deadline else return true
+  @drive.end_of(address) <= time
+}
+
+// This needs no sync, and may even be torn, since the journal keeps its copy until the checkpoint.
+fn Pager.carry_home(edit self, number: PageNumber) {
+  @write(@layout.homes[number], :home(@away[number]))
+  _ = @away.swap_remove(number)
+}
+
+// The checkpoint goes to the soonest spare too, so the head never has to visit a fixed place.
+fn Pager.write_checkpoint(edit self) -> Address {
+  Medium.sync()
+  serial = @take_serial()
+  address = @write_spare(:checkpoint(serial))
+  Medium.sync()
+  @tip = serial
+  @spares.release_all_but(address)
+  address
 }
 
 fn Pager.take_serial(edit self) -> Serial {

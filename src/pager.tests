@@ -58,3 +58,70 @@ test "a commit that the journal can't hold is refused" {
   _ = pager.commit(filled([0, 1, 2, 3, 4, 5], 1))
   expect reopened(5) == page_of(1)
 }
+
+fn home_of(number: PageNumber) -> Contents? {
+  home = small_layout().homes[number]
+  sector.decode(Medium.read(small_shape.position(home)), home)
+}
+
+test "a sweep writes each page once, in one pass, and frees the spares" {
+  var pager = Pager.open(small_layout())
+  _ = pager.commit(filled([5, 15, 0], 1))
+  _ = pager.commit(filled([9, 5], 2))
+  earlier_writes = Medium.write.calls.size
+  sweep = pager.sweep()
+
+  tracks = Medium.write.calls[earlier_writes..].map(call => call.args.position / 6)
+  expect sweep.carried == 4 and tracks.size == 5
+  expect tracks[..4] == [3, 2, 1, 0]
+  expect home_of(5) == :home(Version { number: 5, serial: 2, page: page_of(2) })
+  expect sweep.checkpoint is some(address) and pager.spares.held == [address]
+  expect pager.sweep() == Sweep { carried: 0, left: 0, checkpoint: none, elapsed_us: 0 }
+}
+
+test "idle time never runs over, and the next carries what's left" {
+  duration = 50 * each(0..60)
+  var pager = Pager.open(small_layout())
+  _ = pager.commit(filled([0, 5, 9, 15], 1))
+  began = pager.drive.now
+  first = pager.idle(duration)
+  expect pager.drive.now == began + duration and first.elapsed_us <= duration
+  expect (pager.spares.held.size == 1) == (first.checkpoint is not none)
+  expect first.carried + pager.idle(10_000).carried == 4
+  expect pager.spares.held.size == 1
+}
+
+test "a commit sweeps first if it would take the last spare" {
+  var pager = Pager.open(small_layout())
+  for number in 0..6 {
+    expect pager.commit(filled([u16(number)], 1)).forced_sweep is none
+  }
+
+  expect pager.commit(filled([6], 1)).forced_sweep?.carried == 6
+  for number in 0..7 { expect reopened(u16(number)) == page_of(1) }
+}
+
+test "entries left over from before a checkpoint aren't replayed" {
+  var pager = Pager.open(small_layout())
+  _ = pager.commit(filled([1], 1))
+  newer = pager.commit(filled([1], 2))
+  _ = pager.sweep()
+  ruin(newer.addresses[0])  // The spare is free, so this is what reusing it could do.
+  expect reopened(1) == page_of(2)
+}
+
+test "a last commit that goes bad after its page went home isn't undone" {
+  var pager = Pager.open(small_layout())
+  _ = pager.commit(filled([1], 1))
+  newer = pager.commit(filled([1], 2))
+  pager.carry_home(1)
+  ruin(newer.addresses[0])
+  expect Pager.open(small_layout()) fails Damage.lost_record(2)
+}
+
+test "a checkpoint that goes bad before the next commit loses nothing" {
+  var pager = Pager.open(small_layout())
+  _ = pager.commit(filled([1], 1))
+  ruin(pager.sweep().checkpoint else panic("no checkpoint"))
+  expect reopened(1) == page_of(1)
+}
