@@ -8,6 +8,10 @@ pub port Medium {
   read(position: Size) readonly -> Sector fails io.Error
   write(position: Size, sector: Sector) keeps fails io.Error
   sync() keeps fails io.Error
+
+  // Has the next sync save what this sector reads as now. Otherwise it may not, if an earlier run
+  // wrote it and that run's sync failed. A power cut can't tear a sector that was already saved.
+  refresh(position: Size) keeps fails io.Error
 }
 
 // A disk that lasts only for this run.
@@ -17,4 +21,5 @@ pub Memory is Medium {
   fn read(self, position: Size) -> Sector { @sectors[position] }
   fn write(edit self, position: Size, sector: Sector) { @sectors[position] = sector }
   fn sync(self) {}
+  fn refresh(self, _position: Size) {}
 }
