@@ -18,6 +18,7 @@ pub type Pager {
   tip: Serial,          // the record that the next commit links back to
   last_serial: Serial,  // the highest on the disk, which is past `tip` if a commit was cut short
 }
+  claim @spares.all == @layout.spares
 
 pub data TooLarge { pages: Int, most: Int }
 
@@ -76,6 +77,10 @@ pub fn Pager.read(edit self, number: PageNumber) -> Page {
 // Changes all of these pages or none of them. When it returns, the change is durable.
 pub fn Pager.commit(edit self, pages: Map<PageNumber, Page>) -> Receipt {
   require not pages.is_empty(), pages.all((number, _) => number < @page_count())
+  claim if succeeds { is_synced() }
+  claim if succeeds {
+    every number, page in pages { @away.get(number)?.page == page }
+  }
 
   // One spare holds the last checkpoint, and one always stays free for the next.
   most = @spares.all.size - 2
@@ -102,6 +107,9 @@ pub fn Pager.commit(edit self, pages: Map<PageNumber, Page>) -> Receipt {
 
 // Lets this much time pass, and sweeps for as much of it as that takes.
 pub fn Pager.idle(edit self, duration: Micros) -> Sweep {
+  // Sweeping never holds up whatever comes next.
+  claim if succeeds { @drive.now == old @drive.now + duration }
+
   deadline = @drive.now + duration
   sweep = @sweep(deadline)
   @drive.rest_until(deadline)
@@ -146,6 +154,10 @@ fn Pager.carry_home(edit self, number: PageNumber) {
 
 // The checkpoint goes to the soonest spare too, so the head never has to visit a fixed place.
 fn Pager.write_checkpoint(edit self) -> Address {
+  proved require @away.is_empty()
+  claim before Medium.write(_, _) { Medium.sync returned _ }
+  claim before Spares.release_all_but(_, _) { Medium.write returned _ and is_synced() }
+
   Medium.sync()
   serial = @take_serial()
   address = @write_spare(:checkpoint(serial))
@@ -162,13 +174,31 @@ fn Pager.take_serial(edit self) -> Serial {
 
 // Writes to the free spare that can be reached soonest, and holds it.
 fn Pager.write_spare(edit self, contents: Contents) -> Address {
+  claim if succeeds { is_soonest_free(old @spares, old @drive, result) }
+  claim if succeeds { @spares.held == old @spares.held + [result] }
+  claim before Pager.write(_, address, _) { is_soonest_free(old @spares, old @drive, address) }
+
   address = @spares.soonest(@drive)
-  @spares.hold(address)
   @write(address, contents)
+  @spares.hold(address)
   address
 }
 
 fn Pager.write(edit self, address: Address, contents: Contents) {
+  // Nothing is ever written over a spare that's held.
+  proved require not (@layout.spares.has(address) and @spares.held.has(address))
+
   @drive.pass_over(address)
   Medium.write(@layout.shape.position(address), sector.encode(contents, address))
+}
+
+// Whether every write so far has been followed by a sync that worked.
+spec fn is_synced() -> Bool {
+  after Medium.write(_, _) returned _ { Medium.sync returned _ }
+}
+
+spec fn is_soonest_free(spares: Spares, drive: Drive, address: Address) -> Bool {
+  spares.all.has(address) and not spares.held.has(address) and every other in spares.all {
+    spares.held.has(other) or drive.start_of(address) <= drive.start_of(other)
+  }
 }
