@@ -74,6 +74,16 @@ pub fn Pager.read(edit self, number: PageNumber) -> Page {
   version.page
 }
 
+// Returns every page's number, in the order of one pass across the disk.
+pub fn Pager.plan_reads(self) -> List<PageNumber> {
+  @in_pass_order(List.filled_by(@page_count(), number => u16(number)))
+}
+
+fn Pager.in_pass_order(self, numbers: [PageNumber]) -> List<PageNumber> {
+  by_home = Map.of(numbers, number => (@layout.homes[number], number))
+  @drive.plan_pass(by_home.keys()).map(home => by_home[home])
+}
+
 // Changes all of these pages or none of them. When it returns, the change is durable.
 pub fn Pager.commit(edit self, pages: Map<PageNumber, Page>) -> Receipt {
   require not pages.is_empty(), pages.all((number, _) => number < @page_count())
@@ -121,10 +131,9 @@ pub fn Pager.idle(edit self, duration: Micros) -> Sweep {
 pub fn Pager.sweep(edit self, deadline: Micros? = none) -> Sweep {
   began = @drive.now
   waiting = @away.size
-  numbers = Map.of(@away.keys(), number => (@layout.homes[number], number))
-  for home in @drive.plan_pass(numbers.keys()) {
-    if not @has_time_for(home, deadline) { break }
-    @carry_home(numbers[home])
+  for number in @in_pass_order(@away.keys()) {
+    if not @has_time_for(@layout.homes[number], deadline) { break }
+    @carry_home(number)
   }
 
   var checkpoint: Address? = none
