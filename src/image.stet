@@ -1,0 +1,91 @@
+// A disk kept in a file: a header that never changes, and then every sector in order.
+//
+// The header is as long as a sector. It has `magic`, the six numbers of the disk's shape as
+// little-endian 32-bit words, and a CRC-32 of all that.
+import crc
+import io
+import system
+import ./drive { SectorCount, SectorTime, SeekTime, Timing }
+import ./layout { Shape, SparesPerTrack, TrackCount }
+import ./medium { Medium }
+import ./pager { Access }
+import ./sector { Sector, sector_size }
+
+const magic = "floppy image 1\n\n"
+const checksum_at = magic.size + 6 * 4
+
+pub type Image { file: io.File, pub readonly shape: Shape }
+
+pub type NotAnImage {}
+
+// Never replaces a file, and never leaves part of one.
+pub fn create(path: Path, shape: Shape, sectors: [Sector]) {
+  var bytes = encode_header(shape)
+  for sector in sectors { bytes.extend(sector) }
+  io.save_new(path, bytes)
+}
+
+// Waits until no other run is writing to the image, and for a writer, until none is reading it.
+pub fn open(path: Path, access: Access) -> Image {
+  file = match access {
+    :read_only => io.open(path)
+    :read_write => io.open_to_write(path, create: false)
+  }
+
+  file.lock(shared: access is :read_only)
+  header = file.read_exact(0, sector_size) else fail NotAnImage {}
+  shape = decode_header(header) else fail NotAnImage {}
+  if file.size() != offset_of(shape.sector_count()) { fail NotAnImage {} }
+  Image { file, shape }
+}
+
+pub Image is Medium {
+  fn read(self, position: Size) -> Sector {
+    var sector = [u8(0); sector_size]
+    sector.copy_from(
+      @file.read_exact(offset_of(position), sector_size) else fail @file.error(:changed)
+    )
+    sector
+  }
+
+  fn write(self, position: Size, sector: Sector) { @file.write_at(offset_of(position), sector) }
+
+  // This blocks, unlike `File.sync`, so the port needs no cases for a wait that's cut short.
+  fn sync(self) {
+    if Disk.sync(@file.handle, false) is :failed(reason) { fail @file.error(reason) }
+  }
+
+  // Writing the same bytes again makes the operating system treat them as unsaved.
+  fn refresh(self, position: Size) { @write(position, @read(position)) }
+}
+
+fn offset_of(position: Size) -> Int { (position + 1) * sector_size }
+
+fn encode_header(shape: Shape) -> List<u8> {
+  Timing { sectors, sector_us, step_us, settle_us } = shape.timing
+  var header = copy magic.bytes
+  for number in [shape.tracks, shape.spares_per_track, sectors, sector_us, step_us, settle_us] {
+    header.put_le32(u32(number))
+  }
+
+  header.put_le32(crc.crc32(0, header))
+  header.grow_to(sector_size, 0)
+  header
+}
+
+fn decode_header(header: [u8]) -> Shape? {
+  if not header.starts_with(magic) { return none }
+  if try header.le32(checksum_at) != crc.crc32(0, header[..checksum_at]) { return none }
+  numbers = header[magic.size..checksum_at].load_le32s(number => Int(number))
+  tracks = try TrackCount.of(numbers[0])
+  spares_per_track = try SparesPerTrack.of(numbers[1])
+  timing = Timing {
+    sectors: try SectorCount.of(numbers[2]),
+    sector_us: try SectorTime.of(numbers[3]),
+    step_us: try SeekTime.of(numbers[4]),
+    settle_us: try SeekTime.of(numbers[5]),
+  }
+
+  if not layout.is_usable(tracks, timing.sectors, spares_per_track) { return none }
+  Shape { tracks, spares_per_track, timing }
+}

@@ -1,0 +1,31 @@
+import system { FakeDisk }
+import ./disks { blank_disk, small_shape }
+
+with Fs, Disk, FileInfo, FileControl = FakeDisk.new()
+
+test "any shape reads back from its header" (shape: Shape) {
+  expect decode_header(encode_header(shape)) == shape
+}
+
+test "a header with a changed byte is refused" {
+  var header = encode_header(small_shape)
+  header[each(0..checksum_at + 4)] ^= 1
+  expect decode_header(header) is none
+}
+
+test "sectors follow the header in order" {
+  create("d", small_shape, blank_disk().sectors)
+  with Medium = open("d", :read_write) {
+    expect Medium.read(23) == blank_disk().sectors[23]
+    Medium.write(2, [7; 512])
+  }
+
+  expect Fs.files["d"].size == 25 * 512 and Fs.files["d"][1536..2048] == [7; 512]
+}
+
+test "a file that's been cut short is refused" {
+  create("d", small_shape, blank_disk().sectors)
+  size = each(0, 100, 512, 25 * 512 - 1)
+  Fs.files["d"].truncate(size)
+  expect open("d", :read_only) fails NotAnImage {}
+}
