@@ -6,15 +6,15 @@ import crc
 import io
 import system
 import ./drive { SectorCount, SectorTime, SeekTime, Timing }
-import ./layout { Shape, SparesPerTrack, TrackCount }
+import ./layout { Layout, Shape, SparesPerTrack, TrackCount }
 import ./medium { Medium }
-import ./pager { Access }
+import ./pager { Access, Pager }
 import ./sector { Sector, sector_size }
 
 const magic = "floppy image 1\n\n"
 const checksum_at = magic.size + 6 * 4
 
-pub type Image { file: io.File, pub readonly shape: Shape }
+pub type Image { file: io.File, shape: Shape, access: Access }
 
 pub type NotAnImage {}
 
@@ -36,7 +36,12 @@ pub fn open(path: Path, access: Access) -> Image {
   header = file.read_exact(0, sector_size) else fail NotAnImage {}
   shape = decode_header(header) else fail NotAnImage {}
   if file.size() != offset_of(shape.sector_count()) { fail NotAnImage {} }
-  Image { file, shape }
+  Image { file, shape, access }
+}
+
+// Recovers the disk. Use the pager inside `with Medium =` this image.
+pub fn Image.open_pager(self) -> Pager {
+  with Medium = self { Pager.open(Layout(@shape, :scattered), @access) }
 }
 
 pub Image is Medium {

@@ -1,0 +1,33 @@
+// How times, places and the pager's results are put to the user.
+import ./drive { Address, Micros }
+import ./pager { Receipt, Sweep }
+
+// In milliseconds, to the nearest tenth.
+pub fn time(micros: Micros) -> Text {
+  tenths = (micros + 50) / 100
+  "{tenths / 10}.{tenths % 10} ms"
+}
+
+// As track:sector.
+pub fn places(addresses: [Address]) -> Text {
+  addresses.map(address => "{address.track}:{address.sector}").join(" ")
+}
+
+pub fn commit(outcome: Receipt?) -> Text {
+  some(receipt) = outcome else return "nothing to change"
+  line = "commit {receipt.serial}: wrote {places(receipt.addresses)} in {time(receipt.journal_us)}"
+  some(forced) = receipt.forced_sweep else return line
+  "out of spares, so {sweep(forced)}\n{line}"
+}
+
+pub fn sweep(done: Sweep) -> Text {
+  carried = "swept {done.carried.with_noun("page", "pages")} home in {time(done.elapsed_us)}"
+  if done.checkpoint is some(address) { return "{carried}, checkpoint at {places([address])}" }
+  if done.left > 0 { "{carried}, {done.left} still away" } else { carried }
+}
+
+test time {
+  0       => "0.0 ms"
+  11_111  => "11.1 ms"
+  199_950 => "200.0 ms"
+}
