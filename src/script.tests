@@ -1,0 +1,39 @@
+test "every kind of line" {
+  script = """
+    # A comment, and then a blank line.
+
+    put  A  Elite,  disk #1
+    begin
+      remove A
+      put B Zork
+    commit
+    get B\r
+    idle 250
+    """
+
+  expect parse(script) == [
+    Step { line: 3, action: :commit([:put(Item("A", "Elite,  disk #1"))]) },
+    Step { line: 4, action: :commit([:remove("A"), :put(Item("B", "Zork"))]) },
+    Step { line: 8, action: :get("B") },
+    Step { line: 9, action: :idle(250_000) },
+  ]
+}
+
+fn mistake_in(script: [u8]) -> Text {
+  _ = parse(script) catch e { return "{e.line}: {e.message}" }
+  "none"
+}
+
+test mistake_in {
+  ""                              => "none"
+  "get A\nfetch A"                => "2: expected put, remove, get, idle, begin or commit"
+  [0xff]                          => "1: this isn't UTF-8"
+  "put A"                         => "1: a description has to be one printable line, and can't be blank"
+  "remove A B"                    => "1: a label has to be one printable word"
+  "idle -1"                       => "1: idle takes a whole number of milliseconds"
+  "idle 1000000000000000\nidle 1" => "2: that's more idle time than the drive's clock can count"
+  "begin\nidle 1\ncommit"         => "2: only put and remove can come between begin and commit"
+  "begin\nbegin"                  => "2: only put and remove can come between begin and commit"
+  "commit"                        => "1: this commit has no begin"
+  "begin\nput A x"                => "1: this begin has no commit"
+}
