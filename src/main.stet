@@ -13,6 +13,8 @@ import ./medium { Medium }
 import ./mount
 import ./pager { TooLarge }
 import ./recovery { Damage }
+import ./script { BadLine, Step }
+import ./session { Stopped }
 import ./wording
 
 // Keeps a catalog of disks on a simulated floppy, which commits wherever its head is.
@@ -25,6 +27,7 @@ type Command =
   | get(label: Text)                      // print one disk
   | list                                  // print every disk, in order of label
   | sweep                                 // carry the journal's pages home, and free its spares
+  | run(script: cli.FileOrDash)           // carry out a script, and print where each commit went
 
 type Words = List<Text> where it.size > 0
 
@@ -52,6 +55,8 @@ fn main() -> u8 {
     return match e {
       Refusal(refusal) => io.report(exit_refused, "floppy: {refusal}")
       TooLarge(refusal) => io.report(exit_refused, "floppy: {refusal}")
+      Stopped(stop) => io.report(exit_refused, "floppy: line {stop.line}: {stop.message}")
+      BadLine(bad) => io.report(exit_unusable, "floppy: line {bad.line}: {bad.message}")
       BadItem(problem) => io.report(exit_unusable, "floppy: {problem.message}")
       io.Error(error) => io.report(exit_unusable, "floppy: {error}")
       NotAnImage(_) => io.report(exit_unusable, "floppy: the file isn't a whole floppy image")
@@ -70,6 +75,7 @@ fn run(path: Path, command: Command) {
     :get(label) => get(path, label)
     :list => list(path)
     :sweep => sweep(path)
+    :run(file) => run_script(path, read_script(file))
   }
 }
 
@@ -116,4 +122,18 @@ fn sweep(path: Path) {
   disk = image.open(path, :read_write)
   var pager = disk.open_pager()
   with Medium = disk { Console.print(wording.sweep(pager.sweep())) }
+}
+
+fn read_script(file: cli.FileOrDash) -> List<Step> {
+  script.parse(io.reader_or_stdin(file.path()).read_all())
+}
+
+fn run_script(path: Path, steps: [Step]) {
+  disk = image.open(path, :read_write)
+  var pager = disk.open_pager()
+  with Medium = disk {
+    for step in steps {
+      Console.print(wording.outcome(session.perform(edit pager, step)))
+    }
+  }
 }

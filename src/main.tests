@@ -85,3 +85,41 @@ test "whatever fails, a commit that has to sweep first happens whole or not at a
     check_all_or_nothing("d put A Frontier", reads: ["d list"])
   })
 }
+
+test "a script commits, looks up and idles" with scenarios {
+  with_disk(() => {
+    write_file("s", "begin\nremove A\nput C Myst\ncommit\nget A\nget C\nidle 120\nidle 2000\n")
+    expect output_of("d run s") == """
+      commit 3: wrote 5:1 4:0 in 66.7 ms
+      no disk A
+      found C Myst
+      idle: swept 1 page home in 66.7 ms, 2 still away
+      idle: swept 2 pages home in 168.9 ms, checkpoint at 6:2
+
+      """
+    expect output_of("d list") == "B Zork\nC Myst\n"
+  })
+}
+
+test "a script with a mistake changes nothing, and a refused commit stops one" with scenarios {
+  with_disk(() => {
+    expect run_command("d run -", input: "remove A\nidle soon")
+      == failure(2, "line 2: idle takes a whole number of milliseconds")
+
+    stopped = run_command("d run -", input: "remove A\nbegin\nremove B\nremove C\ncommit\nput D x")
+    expect stopped.exit_code == 1
+    expect stopped.stderr == "floppy: line 2: \"C\" isn't in the catalog\n"
+
+    many = List.filled_by(6, i => "put L{i} {"x".repeat(470)}\n").join("")
+    expect run_command("d run -", input: "begin\n{many}commit").stderr
+      .contains("the journal holds 5")
+    expect output_of("d list") == "B Zork\n"
+  })
+}
+
+test "whatever fails, a group of changes and the sweep after it are all or nothing" with scenarios {
+  with_disk(() => {
+    script = "begin\nput A Frontier\nput B Zork II\nput C Myst\ncommit\nidle 2000"
+    check_all_or_nothing("d run -", input: script, reads: ["d list"])
+  })
+}

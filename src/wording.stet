@@ -1,6 +1,7 @@
 // How times, places and the pager's results are put to the user.
 import ./drive { Address, Micros }
 import ./pager { Receipt, Sweep }
+import ./session { Outcome }
 
 // In milliseconds, to the nearest tenth.
 pub fn time(micros: Micros) -> Text {
@@ -13,8 +14,17 @@ pub fn places(addresses: [Address]) -> Text {
   addresses.map(address => "{address.track}:{address.sector}").join(" ")
 }
 
-pub fn commit(outcome: Receipt?) -> Text {
-  some(receipt) = outcome else return "nothing to change"
+pub fn outcome(of_step: Outcome) -> Text {
+  match of_step {
+    :committed(receipt) => commit(receipt)
+    :looked_up(_, some(item)) => "found {item.line()}"
+    :looked_up(label, none) => "no disk {label}"
+    :idled(done) => "idle: {sweep(done)}"
+  }
+}
+
+pub fn commit(written: Receipt?) -> Text {
+  some(receipt) = written else return "nothing to change"
   line = "commit {receipt.serial}: wrote {places(receipt.addresses)} in {time(receipt.journal_us)}"
   some(forced) = receipt.forced_sweep else return line
   "out of spares, so {sweep(forced)}\n{line}"
