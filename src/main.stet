@@ -9,9 +9,10 @@ import ./catalog { Change, Refusal }
 import ./drive { SectorCount, SectorTime, SeekTime, Timing }
 import ./image { NotAnImage }
 import ./layout { Layout, Shape, SparesPerTrack, TrackCount }
-import ./medium { Medium }
+import ./medium { Medium, PowerLost }
 import ./mount
 import ./pager { TooLarge }
+import ./power_cut { PowerCut }
 import ./recovery { Damage }
 import ./script { BadLine, Step }
 import ./session { Stopped }
@@ -27,7 +28,7 @@ type Command =
   | get(label: Text)                      // print one disk
   | list                                  // print every disk, in order of label
   | sweep                                 // carry the journal's pages home, and free its spares
-  | run(script: cli.FileOrDash)           // carry out a script, and print where each commit went
+  | run(script: cli.FileOrDash, Run)      // carry out a script, and print where each commit went
 
 type Words = List<Text> where it.size > 0
 
@@ -43,11 +44,16 @@ data Format {
   where layout.is_usable(tracks, sectors, spares),
     "--spares has to be less than --sectors, and the whole disk needs at least 5 spares"
 
+data Run {
+  cut_power_after: Size?,  // write N sectors, and lose power in the middle of the next
+}
+
 Options is cli.Cli { image as "IMAGE", command as "COMMAND" }
 
 const exit_refused: u8 = 1
 const exit_unusable: u8 = 2
 const exit_damaged: u8 = 3
+const exit_power_lost: u8 = 4
 
 fn main() -> u8 {
   options = cli.read<Options>("floppy") catch e { return cli.report(e) }
@@ -61,6 +67,7 @@ fn main() -> u8 {
       io.Error(error) => io.report(exit_unusable, "floppy: {error}")
       NotAnImage(_) => io.report(exit_unusable, "floppy: the file isn't a whole floppy image")
       Damage(damage) => io.report(exit_damaged, "floppy: the disk is damaged: {damage}")
+      PowerLost(_) => io.report(exit_power_lost, "floppy: the drive lost power during a write")
     }
   }
 
@@ -75,7 +82,7 @@ fn run(path: Path, command: Command) {
     :get(label) => get(path, label)
     :list => list(path)
     :sweep => sweep(path)
-    :run(file) => run_script(path, read_script(file))
+    :run(file, options) => run_script(path, read_script(file), options)
   }
 }
 
@@ -128,10 +135,10 @@ fn read_script(file: cli.FileOrDash) -> List<Step> {
   script.parse(io.reader_or_stdin(file.path()).read_all())
 }
 
-fn run_script(path: Path, steps: [Step]) {
+fn run_script(path: Path, steps: [Step], options: Run) {
   disk = image.open(path, :read_write)
   var pager = disk.open_pager()
-  with Medium = disk {
+  with Medium = disk, Medium = PowerCut { writes_left: options.cut_power_after } {
     for step in steps {
       Console.print(wording.outcome(session.perform(edit pager, step)))
     }

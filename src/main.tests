@@ -123,3 +123,21 @@ test "whatever fails, a group of changes and the sweep after it are all or nothi
     check_all_or_nothing("d run -", input: script, reads: ["d list"])
   })
 }
+
+test "a power cut at any write keeps exactly the commits that were reported" with scenarios {
+  writes = each(0..16)
+  with_disk(() => {
+    script = "begin\nput A 1\nput B 1\ncommit\nidle 2000\n"
+      + "begin\nput A 2\nput B 2\ncommit\nbegin\nput A 3\nput B 3\ncommit\nbegin\nput A 4\nput B 4\ncommit"
+    outcome = run_command("d run - --cut-power-after {writes}", input: script)
+
+    // The four commits write two sectors each, and the two sweeps write three each.
+    expect outcome.exit_code == if writes < 14 { 4 } else { 0 }
+    reported = outcome.stdout.count("wrote")
+    expected = if reported == 0 { "A Elite\nB Zork\n" } else { "A {reported}\nB {reported}\n" }
+    expect output_of("d list") == expected
+    _ = output_of("d put C Myst")
+    _ = output_of("d sweep")
+    expect output_of("d list") == "{expected}C Myst\n"
+  })
+}

@@ -6,13 +6,16 @@ import ./sector { Sector }
 // sync may be whole, torn or missing.
 pub port Medium {
   read(position: Size) readonly -> Sector fails io.Error
-  write(position: Size, sector: Sector) keeps fails io.Error
+  write(position: Size, sector: Sector) keeps fails io.Error | PowerLost
   sync() keeps fails io.Error
 
   // Has the next sync save what this sector reads as now. Otherwise it may not, if an earlier run
   // wrote it and that run's sync failed. A power cut can't tear a sector that was already saved.
   refresh(position: Size) keeps fails io.Error
 }
+
+// The simulated drive lost its power during a write.
+pub data PowerLost {}
 
 // A disk that lasts only for this run.
 pub data Memory { sectors: List<Sector> }
