@@ -39,9 +39,11 @@ pub fn open(path: Path, access: Access) -> Image {
   Image { file, shape, access }
 }
 
+pub fn Image.layout(self) -> Layout { Layout(@shape, :scattered) }
+
 // Recovers the disk. Use the pager inside `with Medium =` this image.
 pub fn Image.open_pager(self) -> Pager {
-  with Medium = self { Pager.open(Layout(@shape, :scattered), @access) }
+  with Medium = self { Pager.open(@layout(), @access) }
 }
 
 pub Image is Medium {

@@ -8,6 +8,7 @@ import ./bucket { BadItem, Bucket, Item }
 import ./catalog { Change, Refusal }
 import ./drive { SectorCount, SectorTime, SeekTime, Timing }
 import ./image { NotAnImage }
+import ./inspect
 import ./layout { Layout, Shape, SparesPerTrack, TrackCount }
 import ./medium { Medium, PowerLost }
 import ./mount
@@ -22,13 +23,14 @@ import ./wording
 data Options { image: cli.File, command: Command }
 
 type Command =
-  | format(Format)                        // make a new image, with an empty catalog
+  | format(Format)  // make a new image, with an empty catalog
   | put(label: Text, description: Words)  // add a disk, or change its description
-  | remove(label: Text)                   // take a disk out of the catalog
-  | get(label: Text)                      // print one disk
-  | list                                  // print every disk, in order of label
-  | sweep                                 // carry the journal's pages home, and free its spares
-  | run(script: cli.FileOrDash, Run)      // carry out a script, and print where each commit went
+  | remove(label: Text)  // take a disk out of the catalog
+  | get(label: Text)  // print one disk
+  | list  // print every disk, in order of label
+  | sweep  // carry the journal's pages home, and free its spares
+  | inspect  // show the commits that recovery finds, and a map of the disk
+  | run(script: cli.FileOrDash, Run)  // carry out a script, and print where each commit went
 
 type Words = List<Text> where it.size > 0
 
@@ -82,6 +84,7 @@ fn run(path: Path, command: Command) {
     :get(label) => get(path, label)
     :list => list(path)
     :sweep => sweep(path)
+    :inspect => show_journal(path)
     :run(file, options) => run_script(path, read_script(file), options)
   }
 }
@@ -119,9 +122,9 @@ fn get(path: Path, label: Str) {
 fn list(path: Path) {
   disk = image.open(path, :read_only)
   var pager = disk.open_pager()
-  items = with Medium = disk { catalog.list(edit pager) }
 
-  _ = take disk  // A slow reader of the output shouldn't keep writers waiting.
+  // The image is closed before printing, so that a slow reader doesn't keep writers waiting.
+  items = with Medium = take disk { catalog.list(edit pager) }
   for item in items { Console.print(item.line()) }
 }
 
@@ -129,6 +132,13 @@ fn sweep(path: Path) {
   disk = image.open(path, :read_write)
   var pager = disk.open_pager()
   with Medium = disk { Console.print(wording.sweep(pager.sweep())) }
+}
+
+fn show_journal(path: Path) {
+  disk = image.open(path, :read_only)
+  disk_layout = disk.layout()
+  found = with Medium = take disk { mount.recover(disk_layout) }
+  Console.print(inspect.describe(disk_layout, found))
 }
 
 fn read_script(file: cli.FileOrDash) -> List<Step> {

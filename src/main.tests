@@ -141,3 +141,26 @@ test "a power cut at any write keeps exactly the commits that were reported" wit
     expect output_of("d list") == "{expected}C Myst\n"
   })
 }
+
+test "inspect shows the chain, and what a power cut left" with scenarios {
+  with_disk(() => {
+    script = "begin\nput A 1\nput B 1\ncommit"
+    expect run_command("d run - --cut-power-after 1", input: script).exit_code == 4
+    expect output_of("d inspect") == """
+      recovery took 755.5 ms
+      commit 3 was cut short, and doesn't count
+      commit 2 at 1:1 has page 0, and links to 1
+      commit 1 at 2:2 has page 6, and links to 0
+      checkpoint 0 at 0:0
+      pages away: 2, free spares: 4 of 7
+
+      track 0
+          0 C.*.!..
+          1 *#...o.
+          2 ..#...o
+          3 ...o...
+      . home   * home of a page that's away   o free   # entry   C checkpoint   ! unreadable
+
+      """
+  })
+}

@@ -4,6 +4,7 @@ import ./layout { Layout }
 import ./medium { Medium }
 import ./recovery { Damage, Record, Records }
 import ./sector { Contents, Page, PageNumber, Sector, Serial, Version }
+import ./spares { Spares }
 
 // Returns the sectors of a disk whose pages are all home, and whose journal is just a checkpoint.
 // Even an unused spare has a checksum, so that one that's been wiped can be told from it.
@@ -27,12 +28,22 @@ pub data Mount {
   chain: List<Record>,        // the records that count, newest first
   newest: Record,             // the first of those, or else a commit that was cut short
   unreadable: List<Address>,  // spares that are torn or damaged
+  spares: Spares,
+  away: Map<PageNumber, Version>,  // the newest version of each page that's in the chain
 }
 
 // Reads every spare in one pass, since nothing at a fixed place says where the journal is. It
 // writes nothing, so a power cut during recovery does no harm.
 pub fn recover(layout: Layout) -> Mount {
   claim Medium.write never called
+
+  // Every spare that the chain is in starts out held.
+  claim if succeeds { result.spares.all == layout.spares }
+  claim if succeeds {
+    every record in result.chain {
+      every address in record.addresses { result.spares.held.has(address) }
+    }
+  }
 
   var drive = Drive(layout.shape.timing), records = Records(), unreadable = List<Address>()
   for address in drive.plan_pass(layout.spares) {
@@ -43,8 +54,15 @@ pub fn recover(layout: Layout) -> Mount {
   }
 
   chain = records.chain()
-  if not unreadable.is_empty() { check_homes(edit drive, layout, chain[0].serial) }
-  Mount { drive, chain, newest: records.newest(), unreadable }
+  tip = chain[0].serial
+  if not unreadable.is_empty() { check_homes(edit drive, layout, tip) }
+  spares = Spares(layout.spares, chain.flat_map(record => record.addresses))
+  away = recovery.replay(chain.flat_map(record => record.versions))
+  if spares.free.is_empty() or away.any((number, _) => number >= layout.homes.size) {
+    fail Damage.bad_record(tip)
+  }
+
+  Mount { drive, chain, newest: records.newest(), unreadable, spares, away }
 }
 
 // An unreadable spare is usually a torn write, but it could be the last commit, gone bad after some

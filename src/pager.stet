@@ -46,20 +46,23 @@ pub type Access = read_only | read_write
 
 pub fn Pager.open(layout: Layout, access: Access = :read_write) -> Pager {
   found = mount.recover(layout)
-  tip = found.chain[0].serial
-  spares = Spares(layout.spares, found.chain.flat_map(record => record.addresses))
-  if spares.free.is_empty() { fail Damage.bad_record(tip) }
-  away = recovery.replay(found.chain.flat_map(record => record.versions))
-  if away.any((number, _) => number >= layout.homes.size) { fail Damage.bad_record(tip) }
+  tip = found.chain[0]
 
   // The run that wrote the last record may have died before it was saved. Nothing can be built on
   // it, or overwritten because of it, until it is.
   if access is :read_write {
-    for address in found.chain[0].addresses { Medium.refresh(layout.shape.position(address)) }
+    for address in tip.addresses { Medium.refresh(layout.shape.position(address)) }
     Medium.sync()
   }
 
-  Pager { layout, drive: found.drive, spares, away, tip, last_serial: found.newest.serial }
+  Pager {
+    layout,
+    drive: found.drive,
+    spares: found.spares,
+    away: found.away,
+    tip: tip.serial,
+    last_serial: found.newest.serial,
+  }
 }
 
 pub fn Pager.page_count(self) -> Size { @layout.homes.size }

@@ -171,3 +171,15 @@ test "each entry goes to the first free spare that a slow model sees arrive" (st
     }
   }
 }
+
+test "a journal with good checksums that no pager could have written is refused" {
+  spares = small_layout().spares
+  (count, number) = each((7, 0), (1, 16))  // It has no free spare, or a page that has no home.
+  for at in 1..=count {
+    version = Version { number: u16(number), serial: u64(at), page: page_of(1) }
+    entry = Entry { version, parent: u64(at - 1), commit_size: 1 }
+    Medium.write(small_shape.position(spares[at]), sector.encode(:entry(entry), spares[at]))
+  }
+
+  expect Pager.open(small_layout()) fails Damage.bad_record(serial) and serial == u64(count)
+}
