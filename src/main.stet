@@ -15,6 +15,7 @@ import ./mount
 import ./pager { TooLarge }
 import ./power_cut { PowerCut }
 import ./recovery { Damage }
+import ./report
 import ./script { BadLine, Step }
 import ./session { Stopped }
 import ./wording
@@ -31,6 +32,7 @@ type Command =
   | sweep  // carry the journal's pages home, and free its spares
   | inspect  // show the commits that recovery finds, and a map of the disk
   | run(script: cli.FileOrDash, Run)  // carry out a script, and print where each commit went
+  | report(script: cli.FileOrDash)  // time a script against fixed journals, changing nothing
 
 type Words = List<Text> where it.size > 0
 
@@ -86,6 +88,7 @@ fn run(path: Path, command: Command) {
     :sweep => sweep(path)
     :inspect => show_journal(path)
     :run(file, options) => run_script(path, read_script(file), options)
+    :report(file) => print_report(path, read_script(file))
   }
 }
 
@@ -153,4 +156,14 @@ fn run_script(path: Path, steps: [Step], options: Run) {
       Console.print(wording.outcome(session.perform(edit pager, step)))
     }
   }
+}
+
+fn print_report(path: Path, steps: [Step]) {
+  disk = image.open(path, :read_only)
+  var pager = disk.open_pager()
+  pages = with Medium = take disk {
+    List.filled_by(pager.page_count(), number => pager.read(u16(number)))
+  }
+
+  Console.print(report.compare(pager.layout.shape, pages, steps))
 }

@@ -164,3 +164,37 @@ test "inspect shows the chain, and what a power cut left" with scenarios {
       """
   })
 }
+
+const evening: [u8] = embed "../examples/evening.txt"
+
+test "a report times the same commits as a run, and leaves the image alone" with scenarios {
+  scenarios.run(main, autostart: false, files: [("s", evening.utf8_lossy())], () => {
+    _ = output_of("d format")
+    before = read_file_bytes("d")
+    expect output_of("d report s") == """
+                             scattered  fixed at edge  fixed mid-disk
+      commits                       18             18              18
+      journal write, mean      35.2 ms       159.9 ms         93.2 ms
+      journal write, worst    155.6 ms       211.1 ms        111.1 ms
+      whole commit, mean      286.4 ms       444.4 ms        325.9 ms
+      whole commit, worst     988.9 ms       833.3 ms        977.8 ms
+      forced sweeps                  0              0               0
+      all waiting            5899.5 ms      8277.3 ms       6432.9 ms
+      sweeping while idle    2555.5 ms      3900.0 ms       3344.4 ms
+      recovery              16822.1 ms      3066.6 ms       3211.1 ms
+
+      """
+    expect read_file_bytes("d") == before
+
+    real_run = output_of("d run s")
+    expect real_run.count("wrote") == 18 and real_run.contains("in 155.6 ms")
+    expect output_of("d inspect").starts_with("recovery took 16822.1 ms\n")
+  })
+}
+
+test "a report starts from the image's catalog" with scenarios {
+  with_disk(() => {
+    expect output_of("d report -", input: "remove A").contains("commits")
+    expect run_command("d report -", input: "remove C").exit_code == 1
+  })
+}
