@@ -2,8 +2,10 @@
 import io
 import random
 import ./disks { blank_disk, filled, page_of, small_layout }
+import ./drive { Address }
 import ./medium { Medium }
-import ./pager { Access, Pager }
+import ./pager { Pager }
+import ./recovery { Damage }
 import ./sector { Page, PageNumber, Sector }
 
 type FailingMedium {
@@ -102,5 +104,28 @@ test "through kills, failed syncs and power cuts, commits are whole and never lo
     if rng.chance(0.6) { medium.cut_power(edit rng) }
     seen = pages_on(edit medium)
     expect model.possible.has(seen)
+  }
+}
+
+test "one damaged sector is reported or harmless, or looks like a torn last commit" (seed: u32) {
+  var rng = random.new(seed), medium = FailingMedium()
+  var pages = pages_on(edit medium)
+  var before_last = pages, last_entries = List<Address>()
+  with Medium = edit medium {
+    var pager = Pager.open(small_layout())
+    for byte in 1..=1 + rng.below(12) {
+      before_last = pages
+      numbers = List.filled_by(1 + rng.below(3), _ => u16(rng.below(6)))
+      for number in numbers { pages[number] = page_of(u8(byte)) }
+      last_entries = pager.commit(filled(numbers, u8(byte))).addresses
+      _ = pager.idle(rng.below(1200))
+    }
+  }
+
+  for position, address in small_layout().shape.addresses() {
+    var damaged = copy medium
+    damaged.cached[position][rng.below(512)] ^= 1
+    seen = pages_on(edit damaged) catch Damage(_) { continue }
+    expect seen == pages or (seen == before_last and last_entries.has(address))
   }
 }

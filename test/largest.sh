@@ -1,0 +1,21 @@
+#!/bin/sh
+# Fills the largest disk to nine tenths, and runs each command of $PROGRAM on it.
+set -eu
+
+"$PROGRAM" big.img format --tracks 255 --sectors 64 > /dev/null
+
+seq 100000 239999 | sed 's/.*/D& a fairly ordinary description &/' > expected
+awk 'NR % 50 == 1 { print "begin" } { print "put " $0 } NR % 50 == 0 { print "commit" }' expected > script
+
+"$PROGRAM" big.img report script | grep -Eq '^commits +2800 +2800 +2800$'
+"$PROGRAM" big.img run script > log
+[ "$(grep -c '^commit' log)" = 2800 ]
+"$PROGRAM" big.img list | cmp expected -
+
+"$PROGRAM" big.img sweep > /dev/null
+"$PROGRAM" big.img inspect > map
+grep -q '^pages away: 0, free spares: 764 of 765$' map
+"$PROGRAM" big.img remove D100000 > /dev/null
+[ "$("$PROGRAM" big.img get D239999)" = "$(tail -n 1 expected)" ]
+"$PROGRAM" big.img list > listed
+tail -n +2 expected | cmp - listed
