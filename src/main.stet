@@ -12,13 +12,20 @@ import ./inspect
 import ./layout { Layout, Shape, SparesPerTrack, TrackCount }
 import ./medium { Medium, PowerLost }
 import ./mount
-import ./pager { TooLarge }
+import ./pager { Pager, TooLarge }
 import ./power_cut { PowerCut }
 import ./recovery { Damage }
 import ./report
 import ./script { BadLine, Step }
 import ./session { Stopped }
+import ./spares { Spares }
 import ./wording
+
+// These make the pager's claims cover every sector that's changed, and every spare that's freed. A
+// refresh also writes a sector, but with the bytes that it already has.
+claim never uses Medium.write except [Pager.write, Medium.refresh]
+claim never uses Medium.refresh except [Pager.open]
+claim never uses Spares.release_all_but except [Pager.write_checkpoint]
 
 // Keeps a catalog of disks on a simulated floppy, which commits wherever its head is.
 data Options { image: cli.File, command: Command }
