@@ -9,6 +9,11 @@ The spec is a short brief, so these are decisions that the owner may want to cha
   over, and the next one carries what's left.
 - **What if the spares run out before there's any idle time?** The commit sweeps first, and that
   counts as part of its time.
+- **What if a sector of the very last commit goes bad later?** That looks just like a power cut, so
+  the commit is dropped with no error. If one of its pages had already gone home, the disk is
+  reported as damaged instead.
+- **Should a damaged disk be salvaged?** There's no repair command. A hole in the journal stops every
+  command, and a bad home stops those that need its page.
 
 ## Rules that must always hold
 1. A commit that was reported is never lost, wherever the power fails.
@@ -17,3 +22,24 @@ The spec is a short brief, so these are decisions that the owner may want to cha
 4. A spare is reused only when recovery no longer needs it.
 5. A stale sector from an earlier commit is never replayed over a newer page.
 6. A damaged sector is never passed off as part of the catalog.
+
+## Other rules
+- Every command starts by recovering, with the head on track 0 at time 0. No simulated time passes
+  between commands, so only `idle`, `sweep` or running out of spares carries pages home.
+- Only pages that are away are kept in memory. Reading any other moves the head.
+- If two spares are equally soon, the one on the lower track is taken.
+- A sweep starts at whichever end of its tracks is nearer the head.
+- Checkpoints take serials too, so the numbers of commits have gaps.
+- One commit can change as many pages as there are spares, less two.
+- A disk has at most 255 tracks of 64 sectors, and at least 5 spares.
+- A label is one printable word, and case matters. A description is one printable line. Together
+  they have at most 476 bytes, so that they fit in a page.
+- Putting the description that a disk already has writes no commit.
+- `format` never replaces a file.
+- A script with a mistake in it changes nothing. A refused commit stops a script, and the commits
+  before it stand. A `get` of a missing label doesn't stop it.
+- A script's idle time can add up to 10^15 ms, so that the drive's clock can't overflow.
+- A report starts each of its disks with every page home.
+- If any spare is unreadable, recovery reads every home too, and so is slower until it's reused.
+- Runs on one image take turns, apart from those that only read it.
+- The computer's own disk is trusted not to change, in a power cut, bytes that a write left the same.
