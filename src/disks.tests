@@ -1,6 +1,7 @@
 // Small disks that the other tests share.
+import random
 import ./drive { Timing }
-import ./layout { Layout, Shape }
+import ./layout { Layout, Shape, min_spares }
 import ./medium { Memory }
 import ./mount
 import ./sector { Page, PageNumber, page_size }
@@ -13,6 +14,24 @@ pub const small_shape = Shape {
 }
 
 pub fn small_layout() -> Layout { Layout(small_shape, :scattered) }
+
+// Anything from one track, one page or the fewest spares up to 8 tracks of 12 sectors. A move may
+// be free, end just as a sector starts, or take several turns.
+pub fn random_shape(edit rng: random.Rng) -> Shape {
+  tracks = rng.between(1, 8)
+  fewest = min_spares.ceil_div(tracks)
+  sectors = rng.between(fewest + 1, 12)
+  most = if rng.chance(0.5) { fewest } else { sectors - 1 }
+  sector_us = [1, 7, 100, 11_111][rng.below(4)]
+  step_us = random_delay(edit rng, sector_us)
+  settle_us = random_delay(edit rng, sector_us)
+  timing = Timing { sectors, sector_us, step_us, settle_us }
+  Shape { tracks, spares_per_track: rng.between(fewest, most), timing }
+}
+
+fn random_delay(edit rng: random.Rng, sector_us: Int) -> Int {
+  [0, sector_us * rng.below(4), rng.below(sector_us * 3), rng.below(sector_us * 30)][rng.below(4)]
+}
 
 pub fn page_of(byte: u8) -> Page { [byte; page_size] }
 

@@ -126,52 +126,6 @@ test "a checkpoint that goes bad before the next commit loses nothing" {
   expect reopened(1) == page_of(1)
 }
 
-// A slow model of the small disk: watch it turn, a microsecond at a time, until one of these
-// sectors starts on a track that the head could have got to. Returns the sector and when its write
-// ends.
-fn first_to_arrive(free: [Address], track: Int, now: Int) -> (Address, Int) {
-  var time = now
-  loop {
-    for spare in free {
-      travel = if spare.track == track { 0 } else { 50 + 30 * (spare.track - track).abs() }
-      if time - now >= travel and time % 600 == spare.sector * 100 { return (spare, time + 100) }
-    }
-
-    time += 1
-  }
-}
-
-type SmallPage = PageNumber where it < 16
-type SmallCommit = List<SmallPage> where 1 <= it.size <= 6
-type Step = read(SmallPage) | commit(SmallCommit) | idle(u16)
-
-test "each entry goes to the first free spare that a slow model sees arrive" (steps: List<Step>) {
-  var pager = Pager.open(small_layout()), held: List<Address> = [at(0, 0)]
-  for step in steps {
-    match step {
-      :read(number) => _ = pager.read(number)
-      :idle(duration) => if pager.idle(duration).checkpoint is some(address) { held = [address] }
-      :commit(numbers) => {
-        var track = pager.drive.track, now = pager.drive.now
-        receipt = pager.commit(filled(numbers, 1))
-        if receipt.forced_sweep is some(sweep) and sweep.checkpoint is some(address) {
-          (held, track, now) = ([address], address.track, now + sweep.elapsed_us)
-        }
-
-        for address in receipt.addresses {
-          (expected, end) =
-            first_to_arrive(pager.layout.spares.filter(s => not held.has(s)), track, now)
-          expect address == expected
-          held.push(address)
-          (track, now) = (address.track, end)
-        }
-
-        expect pager.drive.now == now
-      }
-    }
-  }
-}
-
 test "a journal with good checksums that no pager could have written is refused" {
   spares = small_layout().spares
   (count, number) = each((7, 0), (1, 16))  // It has no free spare, or a page that has no home.
