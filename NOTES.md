@@ -41,5 +41,7 @@ The spec is a short brief, so these are decisions that the owner may want to cha
 - A script's idle time can add up to 10^15 ms, so that the drive's clock can't overflow.
 - A report starts each of its disks with every page home.
 - If any spare is unreadable, recovery reads every home too, and so is slower until it's reused.
+  Each command that may write also fills such a spare with zeros first. That takes simulated time,
+  and doesn't count toward `--cut-power-after`.
 - Runs on one image take turns, apart from those that only read it.
 - The computer's own disk is trusted not to change, in a power cut, bytes that a write left the same.

@@ -1,23 +1,26 @@
 // Runs the pager beside a plain list of pages, on a medium that fails in every way that it may.
 import io
 import random
-import ./disks { blank_disk, filled, page_of, small_layout }
+import ./disks { blank_disk, filled, page_of, random_shape, small_layout }
 import ./drive { Address }
+import ./layout { Layout }
 import ./medium { Medium }
 import ./pager { Pager }
 import ./recovery { Damage }
-import ./sector { Page, PageNumber, Sector }
+import ./sector { Page, PageNumber, Sector, page_size, sector_size }
 
 type FailingMedium {
+  layout: Layout,
+  rng: random.Rng,
   cached: List<Sector>,  // what reads see
   saved: List<Sector>,
   unsynced: List<(Size, Sector)> = [],
   operations_left: Int? = none,
-  drops_on_failed_sync: Bool = false,
 }
 
-fn FailingMedium.new() -> FailingMedium {
-  FailingMedium { cached: blank_disk().sectors, saved: blank_disk().sectors }
+fn FailingMedium.new(layout: Layout, seed: u32) -> FailingMedium {
+  sectors = blank_disk(layout).sectors
+  FailingMedium { layout, rng: random.stream(seed, 1), cached: sectors, saved: sectors }
 }
 
 fn FailingMedium.count_operation(edit self) {
@@ -29,9 +32,15 @@ fn FailingMedium.count_operation(edit self) {
 FailingMedium is Medium {
   fn read(self, position: Size) -> Sector { @cached[position] }
 
+  // A write that fails may have been done in part.
   fn write(edit self, position: Size, sector: Sector) {
-    @cached[position] = sector
-    @unsynced.push((position, sector))
+    @cached[position] = if @operations_left == 0 {
+      interrupted(edit @rng, @cached[position], sector)
+    } else {
+      sector
+    }
+
+    @unsynced.push((position, @cached[position]))
     @count_operation()
   }
 
@@ -40,28 +49,51 @@ FailingMedium is Medium {
     @count_operation()
   }
 
+  // A sync that fails may give up on its writes, though reads still see them.
   fn sync(edit self) {
-    if @operations_left == 0 and @drops_on_failed_sync { @unsynced.clear() }
+    if @operations_left == 0 and @rng.chance(0.5) { @abandon_writes() }
     @count_operation()
     for (position, sector) in @unsynced { @saved[position] = sector }
     @unsynced.clear()
   }
 }
 
+// What's left of a write that's lost, whole, or torn so as to keep its front, its back, its middle
+// or both of its ends.
+fn interrupted(edit rng: random.Rng, before: Sector, written: Sector) -> Sector {
+  cuts = [rng.below(sector_size), rng.below(sector_size)].sorted()
+  spans: List<(Int, Int)> = match rng.below(8) {
+    0 | 1 => []
+    2 | 3 => [(0, sector_size)]
+    4 => [(0, cuts[0])]
+    5 => [(cuts[0], sector_size)]
+    6 => [(cuts[0], cuts[1])]
+    else => [(0, cuts[0]), (cuts[1], sector_size)]
+  }
+
+  var sector = before
+  for (from, to) in spans { sector[from..to].copy_from(written[from..to]) }
+  sector
+}
+
 // Each unsynced write is lost, torn or whole, whatever became of the others.
-fn FailingMedium.cut_power(edit self, edit rng: random.Rng) {
+fn FailingMedium.abandon_writes(edit self) {
   for (position, sector) in @unsynced {
-    kept = [0, rng.below(512), 512][rng.below(3)]
-    @saved[position][..kept].copy_from(sector[..kept])
+    @saved[position] = interrupted(edit @rng, @saved[position], sector)
   }
 
   @unsynced.clear()
+}
+
+fn FailingMedium.cut_power(edit self) {
+  @abandon_writes()
   @cached = @saved
 }
 
 fn pages_on(edit medium: FailingMedium) -> List<Page> {
+  layout = copy medium.layout
   with Medium = edit medium {
-    var pager = Pager.open(small_layout(), :read_only)
+    var pager = Pager.open(layout, :read_only)
     List.filled_by(pager.page_count(), number => pager.read(u16(number)))
   }
 }
@@ -70,62 +102,95 @@ fn pages_on(edit medium: FailingMedium) -> List<Page> {
 type Model { possible: List<List<Page>>, commits: Int = 0 }
 
 // Opens the disk, and commits and idles until the medium fails.
-fn run_until_failure(edit model: Model, seen: [Page], edit rng: random.Rng) {
-  var pager = Pager.open(small_layout()), pages = copy seen
+fn run_until_failure(layout: Layout, edit model: Model, seen: [Page], edit rng: random.Rng) {
+  var pager = Pager.open(layout), pages = copy seen
   model.possible = [pages]
+  timing = layout.shape.timing
   loop {
-    if rng.chance(0.3) { _ = pager.idle(rng.below(2000)) }
+    if rng.chance(0.3) {
+      _ = pager.idle(rng.below(4 * (timing.sectors * timing.sector_us + timing.settle_us)))
+    }
+
     number = rng.below(pages.size)
     expect pager.read(u16(number)) == pages[number]
 
     // Most commits are to the same few pages, so that stale versions pile up.
-    range = if rng.chance(0.7) { 3 } else { pages.size }
-    numbers = List.filled_by(1 + rng.below(6), _ => u16(rng.below(range)))
+    range = if rng.chance(0.7) { min(3, pages.size) } else { pages.size }
+    numbers =
+      List.filled_by(rng.between(1, min(6, layout.spares.size - 2)), _ => u16(rng.below(range)))
     model.commits += 1
-    byte = u8(model.commits % 256)
-    for changed in numbers { pages[changed] = page_of(byte) }
+    page = random_page(edit rng, model.commits)
+    for changed in numbers { pages[changed] = page }
     model.possible.push(pages)
-    _ = pager.commit(filled(numbers, byte))
+    _ = pager.commit(Map.of(numbers, changed => (changed, page)))
     model.possible = [pages]
   }
 }
 
-test "through kills, failed syncs and power cuts, commits are whole and never lost" (seed: u32) {
-  var rng = random.new(seed), medium = FailingMedium()
+// Like a catalog's pages, most of these end in zeros, so parts of two writes are often the same.
+fn random_page(edit rng: random.Rng, commit: Int) -> Page {
+  var page = page_of(0)
+  size = if rng.chance(0.7) { 2 } else { page_size }
+  for at in 0..size by 2 { page.store_le16(at, u16(commit)) }
+  page
+}
+
+fn crash_repeatedly(layout: Layout, seed: u32) {
+  var rng = random.new(seed), medium = FailingMedium(layout, seed)
   var seen = pages_on(edit medium)
   var model = Model { possible: [seen] }
-  for _ in 0..40 {
-    medium.operations_left = rng.below(if rng.chance(0.5) { 8 } else { 40 })
-    medium.drops_on_failed_sync = rng.chance(0.5)
+  for _ in 0..60 {
+    medium.operations_left = rng.below(if rng.chance(0.7) { 10 } else { 40 })
     with Medium = edit medium {
-      run_until_failure(edit model, seen, edit rng) catch io.Error(_) {}
+      run_until_failure(layout, edit model, seen, edit rng) catch io.Error(_) {}
     }
 
-    if rng.chance(0.6) { medium.cut_power(edit rng) }
+    if rng.chance(0.6) { medium.cut_power() }
     seen = pages_on(edit medium)
     expect model.possible.has(seen)
   }
 }
 
-test "one damaged sector is reported or harmless, or looks like a torn last commit" (seed: u32) {
-  var rng = random.new(seed), medium = FailingMedium()
+fn crash_two_disks(seed: u32) {
+  var rng = random.new(seed)
+  crash_repeatedly(small_layout(), seed)
+  crash_repeatedly(Layout(random_shape(edit rng), :scattered), seed)
+}
+
+test "through kills, failed syncs and power cuts, commits are whole and never lost" (seed: u32) {
+  crash_two_disks(seed)
+}
+
+test "runs that failed before unreadable spares were wiped" {
+  crash_two_disks(each(575, 3_341_645_930))
+}
+
+fn damage_each_sector(layout: Layout, seed: u32) {
+  var rng = random.new(seed), medium = FailingMedium(layout, seed)
   var pages = pages_on(edit medium)
   var before_last = pages, last_entries = List<Address>()
+  timing = layout.shape.timing
   with Medium = edit medium {
-    var pager = Pager.open(small_layout())
+    var pager = Pager.open(layout)
     for byte in 1..=1 + rng.below(12) {
       before_last = pages
-      numbers = List.filled_by(1 + rng.below(3), _ => u16(rng.below(6)))
+      numbers = List.filled_by(1 + rng.below(3), _ => u16(rng.below(min(6, pages.size))))
       for number in numbers { pages[number] = page_of(u8(byte)) }
       last_entries = pager.commit(filled(numbers, u8(byte))).addresses
-      _ = pager.idle(rng.below(1200))
+      _ = pager.idle(rng.below(2 * timing.sectors * timing.sector_us))
     }
   }
 
-  for position, address in small_layout().shape.addresses() {
+  for position, address in layout.shape.addresses() {
     var damaged = copy medium
     damaged.cached[position][rng.below(512)] ^= 1
     seen = pages_on(edit damaged) catch Damage(_) { continue }
     expect seen == pages or (seen == before_last and last_entries.has(address))
   }
+}
+
+test "one damaged sector is reported or harmless, or looks like a torn last commit" (seed: u32) {
+  var rng = random.new(seed)
+  damage_each_sector(small_layout(), seed)
+  damage_each_sector(Layout(random_shape(edit rng), :scattered), seed)
 }

@@ -14,6 +14,8 @@ fn failure(exit_code: Int, message: Str) -> CommandResult {
   CommandResult { exit_code, stderr: "floppy: {message}\n" }
 }
 
+fn image_bytes() -> List<u8> { read_file_bytes("d") else panic("no image") }
+
 // Runs a scene with a small disk, d, that has two items in its journal and four free spares.
 fn with_disk(scene: fn()) {
   scenarios.run(main, autostart: false, () => {
@@ -51,7 +53,7 @@ test "each kind of failure has its message and exit code" with scenarios {
     write_file("e", "notes")
     expect run_command("e put A x") == failure(2, "the file isn't a whole floppy image")
 
-    var bytes = read_file_bytes("d") else panic("no image")
+    var bytes = image_bytes()
     bytes[bytes.find_bytes("A Elite") else panic("no entry")] = 'a'
     write_file("d", bytes)
     expect run_command("d list")
@@ -139,6 +141,21 @@ test "a power cut at any write keeps exactly the commits that were reported" wit
     _ = output_of("d put C Myst")
     _ = output_of("d sweep")
     expect output_of("d list") == "{expected}C Myst\n"
+  })
+}
+
+test "a torn entry can't come back, and undo the commit that took its serial" with scenarios {
+  with_disk(() => {
+    expect run_command("d run - --cut-power-after 0", input: "put A Frontier").exit_code == 4
+    torn_at = (image_bytes().find_bytes("A Frontier") else panic("no entry")) / 512 * 512
+    expect output_of("d put B Myst").starts_with("commit 3:")
+    expect image_bytes().find_bytes("B Myst")?.floor_div(512) != torn_at / 512
+
+    // A later write to the torn spare is torn too, and leaves only the zeros at its end.
+    var bytes = image_bytes()
+    bytes[torn_at + 256..torn_at + 512].fill(0)
+    write_file("d", bytes)
+    expect output_of("d list") == "A Elite\nB Myst\n"
   })
 }
 

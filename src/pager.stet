@@ -47,15 +47,7 @@ pub type Access = read_only | read_write
 pub fn Pager.open(layout: Layout, access: Access = :read_write) -> Pager {
   found = mount.recover(layout)
   tip = found.chain[0]
-
-  // The run that wrote the last record may have died before it was saved. Nothing can be built on
-  // it, or overwritten because of it, until it is.
-  if access is :read_write {
-    for address in tip.addresses { Medium.refresh(layout.shape.position(address)) }
-    Medium.sync()
-  }
-
-  Pager {
+  var pager = Pager {
     layout,
     drive: found.drive,
     spares: found.spares,
@@ -63,6 +55,25 @@ pub fn Pager.open(layout: Layout, access: Access = :read_write) -> Pager {
     tip: tip.serial,
     last_serial: found.newest.serial,
   }
+
+  if access is :read_only { return pager }
+
+  // The run that wrote the last record may have died before it was saved. Nothing can be built on
+  // it, or overwritten because of it, until it is.
+  for address in tip.addresses { Medium.refresh(layout.shape.position(address)) }
+  Medium.sync()
+  pager.wipe(found.unreadable)
+  pager
+}
+
+// A torn spare may hold part of a record whose serial is about to be used again. If a later write
+// to it were torn too, and happened to supply the rest, two records would have one serial.
+//
+// A spare that reads as wiped is wiped again, since the sync after the first time may have failed.
+fn Pager.wipe(edit self, unreadable: [Address]) {
+  if unreadable.is_empty() { return }
+  for address in @drive.plan_pass(unreadable) { @write(address, none) }
+  Medium.sync()
 }
 
 pub fn Pager.page_count(self) -> Size { @layout.homes.size }
@@ -196,12 +207,14 @@ fn Pager.write_spare(edit self, contents: Contents) -> Address {
   address
 }
 
-fn Pager.write(edit self, address: Address, contents: Contents) {
+// Wipes the sector if there are no contents.
+fn Pager.write(edit self, address: Address, contents: Contents?) {
   // Nothing is ever written over a spare that's held.
   proved require not (@layout.spares.has(address) and @spares.held.has(address))
 
   @drive.pass_over(address)
-  Medium.write(@layout.shape.position(address), sector.encode(contents, address))
+  bytes = if contents is some(written) { sector.encode(written, address) } else { sector.wiped }
+  Medium.write(@layout.shape.position(address), bytes)
 }
 
 // Whether every write so far has been followed by a sync that worked.

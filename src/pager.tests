@@ -42,6 +42,27 @@ test "a commit that lacks an entry is dropped, and its serial isn't used again" 
   expect [reopened(1), reopened(2), reopened(3)] == [page_of(1), page_of(0), page_of(3)]
 }
 
+test "each opening to write wipes the spares that can't be read, until they're reused" {
+  var pager = Pager.open(small_layout())
+  torn = small_shape.position(pager.commit(filled([1], 1)).addresses[0])
+  Medium.write(torn, [7; 512])
+  _ = Pager.open(small_layout(), :read_only)
+  expect Medium.read(torn) == [7; 512]
+
+  for _ in 0..2 {
+    earlier = Medium.write.calls.size
+    pager = Pager.open(small_layout())
+    expect Medium.write.calls[earlier..].map(call => call.args.position) == [torn]
+    expect Medium.read(torn) == [0; 512]
+  }
+
+  _ = pager.commit(filled([0, 1, 2, 3, 4, 5], 2))
+  _ = pager.sweep()
+  earlier = Medium.write.calls.size
+  _ = Pager.open(small_layout())
+  expect Medium.write.calls.size == earlier
+}
+
 test "damage to an earlier commit or to a home is reported" {
   var pager = Pager.open(small_layout())
   earlier = pager.commit(filled([1], 1))

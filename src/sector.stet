@@ -43,6 +43,10 @@ pub type Contents =
   | entry(Entry)
   | home(Version)
 
+// What's written over a spare that can't be read. It can't be read either, but it has no part of
+// an old write left in it.
+pub const wiped: Sector = [0; sector_size]
+
 pub fn encode(contents: Contents, address: Address) -> Sector {
   var sector = [u8(0); sector_size]
   match contents {
