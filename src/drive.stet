@@ -23,8 +23,13 @@ pub data Timing {
 }
 
 pub type Drive { pub readonly timing: Timing, pub readonly track: Track, pub readonly now: Micros }
+  claim every method { @timing == old @timing and @now >= old @now }
 
-pub fn Drive.new(timing: Timing) -> Drive { Drive { timing, track: 0, now: 0 } }
+pub fn Drive.new(timing: Timing) -> Drive {
+  claim result.timing == timing and result.track == 0 and result.now == 0
+
+  Drive { timing, track: 0, now: 0 }
+}
 
 fn Timing.turn_us(self) -> Micros { @sectors * @sector_us }
 
@@ -42,6 +47,18 @@ pub spec fn can_start_at(drive: Drive, address: Address, time: Int) -> Bool {
     and (time - address.sector * timing.sector_us) % (timing.sectors * timing.sector_us) == 0
 }
 
+// Whether `after` is where one read or write of this sector leaves the drive: on that track, at the
+// end of the sector's first pass that the head could catch.
+pub spec fn has_passed_over(before: Drive, after: Drive, address: Address) -> Bool {
+  start = after.now - before.timing.sector_us
+  after.timing == before.timing
+    and after.track == address.track
+    and can_start_at(before, address, start)
+    and every time: Int {
+      if can_start_at(before, address, time) { start <= time }
+    }
+}
+
 // The earliest time at which a read or write of this sector could start.
 pub fn Drive.start_of(self, address: Address) -> Micros {
   claim can_start_at(self, address, result)
@@ -57,6 +74,8 @@ pub fn Drive.end_of(self, address: Address) -> Micros { @start_of(address) + @ti
 
 // Moves the head and the clock as reading or writing this sector does.
 pub fn Drive.pass_over(edit self, address: Address) {
+  claim has_passed_over(old self, self, address)
+
   @now = @end_of(address)
   @track = address.track
 }
@@ -64,6 +83,7 @@ pub fn Drive.pass_over(edit self, address: Address) {
 // Lets the disk turn under a resting head.
 pub fn Drive.rest_until(edit self, time: Micros) {
   require time >= @now
+  claim @now == time and @track == old @track
 
   @now = time
 }
@@ -89,15 +109,29 @@ pub fn Drive.soonest(self, addresses: [Address]) -> Size {
 // Puts addresses in the order of one pass across the disk, starting from whichever end of them is
 // nearer. On each track, it takes the sectors as they come around.
 pub fn Drive.plan_pass(self, addresses: [Address]) -> List<Address> {
+  claim every address: Address { result.has(address) == addresses.has(address) }
+
   var remaining = addresses.sorted_by(address => address.track)
   if remaining is [lowest, .., highest] and @seek_us(highest.track) < @seek_us(lowest.track) {
     remaining.reverse()
   }
 
   var drive = self, plan = List<Address>()
-  for group in remaining.chunks_by(address => address.track) {
+  groups = remaining.chunks_by(address => address.track)
+  prove every address: Address { remaining.has(address) == addresses.has(address) }
+  prove groups.flat_map(group => group) == remaining
+  for at, group in groups {
+    invariant every address: Address {
+      plan.has(address) == groups[..at].flat_map(done => done).has(address)
+    }
+
     var on_track = copy group
+    spec planned = plan
     while not on_track.is_empty() {
+      invariant every address: Address {
+        (plan.has(address) or on_track.has(address)) == (planned.has(address) or group.has(address))
+      }
+
       next = on_track.swap_remove(drive.soonest(on_track))
       drive.pass_over(next)
       plan.push(next)

@@ -6,7 +6,7 @@ import io
 import system
 import ./bucket { BadItem, Bucket, Item }
 import ./catalog { Change, Refusal }
-import ./drive { SectorCount, SectorTime, SeekTime, Timing }
+import ./drive { Drive, SectorCount, SectorTime, SeekTime, Timing }
 import ./image { NotAnImage }
 import ./inspect
 import ./layout { Layout, Shape, SparesPerTrack, TrackCount }
@@ -26,6 +26,12 @@ import ./wording
 claim never uses Medium.write except [Pager.write, Medium.refresh]
 claim never uses Medium.refresh except [Pager.open]
 claim never uses Spares.release_all_but except [Pager.write_checkpoint]
+
+// The head and the clock move for each read and write, and otherwise only time passes, while idle.
+// A plan moves its own copy of the drive.
+claim never uses Medium.read except [mount.read, Medium.refresh]
+claim never uses Drive.pass_over except [mount.read, Pager.write, Drive.plan_pass]
+claim never uses Drive.rest_until except [Pager.idle]
 
 // Keeps a catalog of disks on a simulated floppy, which commits wherever its head is.
 data Options { image: cli.File, command: Command }

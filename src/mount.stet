@@ -1,5 +1,5 @@
 // Makes a new disk, and finds the journal on a used one.
-import ./drive { Address, Drive }
+import ./drive { Address, Drive, has_passed_over }
 import ./layout { Layout }
 import ./medium { Medium }
 import ./recovery { Damage, Record, Records }
@@ -77,6 +77,14 @@ fn check_homes(edit drive: Drive, layout: Layout, tip: Serial) {
 
 // Moves the head to a sector and reads it. Returns none if it's torn or damaged.
 pub fn read(edit drive: Drive, layout: Layout, address: Address) -> Contents? {
+  claim has_passed_over(old drive, drive, address)
+  claim Medium.read.calls.size <= 1
+  claim if succeeds {
+    any Medium.read(position) returned bytes {
+      position == layout.shape.position(address) and result == sector.decode(bytes, address)
+    }
+  }
+
   drive.pass_over(address)
   sector.decode(Medium.read(layout.shape.position(address)), address)
 }

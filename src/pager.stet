@@ -1,6 +1,6 @@
 // Reads and commits pages. A commit goes to whichever spares are about to pass under the head, and
 // a sweep carries its pages home later. A checkpoint ends the sweep, and frees the spares.
-import ./drive { Address, Drive, Micros }
+import ./drive { Address, Drive, Micros, has_passed_over }
 import ./layout { Layout }
 import ./medium { Medium }
 import ./mount
@@ -19,6 +19,7 @@ pub type Pager {
   last_serial: Serial,  // the highest on the disk, which is past `tip` if a commit was cut short
 }
   claim @spares.all == @layout.spares
+  claim @drive.timing == @layout.shape.timing
 
 pub data TooLarge { pages: Int, most: Int }
 
@@ -133,6 +134,7 @@ pub fn Pager.commit(edit self, pages: Map<PageNumber, Page>) -> Receipt {
 pub fn Pager.idle(edit self, duration: Micros) -> Sweep {
   // Sweeping never holds up whatever comes next.
   claim if succeeds { @drive.now == old @drive.now + duration }
+  claim before Drive.rest_until(drive, _) { drive.now <= old @drive.now + duration }
 
   deadline = @drive.now + duration
   sweep = @sweep(deadline)
@@ -143,6 +145,8 @@ pub fn Pager.idle(edit self, duration: Micros) -> Sweep {
 // Carries pages home in one pass across the disk, and then writes a checkpoint. It stops before any
 // write that would end after the deadline.
 pub fn Pager.sweep(edit self, deadline: Micros? = none) -> Sweep {
+  claim if succeeds and deadline is some(time) { @drive.now <= max(time, old @drive.now) }
+
   began = @drive.now
   waiting = @away.size
   for number in @in_pass_order(@away.keys()) {
@@ -200,6 +204,7 @@ fn Pager.write_spare(edit self, contents: Contents) -> Address {
   claim if succeeds { is_soonest_free(old @spares, old @drive, result) }
   claim if succeeds { @spares.held == old @spares.held + [result] }
   claim before Pager.write(_, address, _) { is_soonest_free(old @spares, old @drive, address) }
+  claim if succeeds { has_passed_over(old @drive, @drive, result) }
 
   address = @spares.soonest(@drive)
   @write(address, contents)
@@ -211,6 +216,23 @@ fn Pager.write_spare(edit self, contents: Contents) -> Address {
 fn Pager.write(edit self, address: Address, contents: Contents?) {
   // Nothing is ever written over a spare that's held.
   proved require not (@layout.spares.has(address) and @spares.held.has(address))
+
+  // Every journal write takes the soonest free spare, whichever code makes it.
+  proved require if contents is some(:entry(_) | :checkpoint(_)) {
+    is_soonest_free(@spares, @drive, address)
+  }
+
+  claim has_passed_over(old @drive, @drive, address)
+  claim Medium.write.calls.size <= 1
+  claim before Medium.write(position, bytes) {
+    position == (old @layout).shape.position(address) and sector.decode(bytes, address) == contents
+  }
+
+  claim if succeeds { Medium.write returned _ }
+
+  if contents is some(written) {
+    proof sector.reads_back(written, address)
+  }
 
   @drive.pass_over(address)
   bytes = if contents is some(written) { sector.encode(written, address) } else { sector.wiped }
