@@ -72,6 +72,8 @@ pub fn Pager.open(layout: Layout, access: Access = :read_write) -> Pager {
 //
 // A spare that reads as wiped is wiped again, since the sync after the first time may have failed.
 fn Pager.wipe(edit self, unreadable: [Address]) {
+  proved require every address in unreadable { not @spares.held.has(address) }
+
   if unreadable.is_empty() { return }
   for address in @drive.plan_pass(unreadable) { @write(address, none) }
   Medium.sync()

@@ -30,30 +30,108 @@ pub data Record {
 
 pub fn Record.is_whole(self) -> Bool { @addresses.size == @size }
 
-pub type Records { pub readonly by_serial: Map<Serial, Record> = Map() }
+// What each readable spare holds.
+pub type Scan = Map<Address, Contents>
+
+// Whether this sector is one of the record's, and the record has its page if it's an entry.
+spec fn Record.has_sector(self, address: Address, contents: Contents) -> Bool {
+  @addresses.has(address) and match contents {
+    :checkpoint(serial) => @serial == serial and @parent is none and @size == 1
+    :entry(entry) => @serial == entry.version.serial
+      and @parent == entry.parent
+      and @size == entry.commit_size
+      and @versions.has(entry.version)
+    :unused | :home(_) => false
+  }
+}
+
+pub spec fn serial_in(contents: Contents) -> Serial? {
+  match contents {
+    :checkpoint(serial) => serial
+    :entry(entry) => entry.version.serial
+    :unused | :home(_) => none
+  }
+}
+
+// Whether the record is made of the scan's sectors that have its serial: all of them, once each,
+// and nothing else.
+pub spec fn Record.matches(self, scan: Scan) -> Bool {
+  every address in @addresses {
+    @addresses.count_of(address) == 1
+      and scan.get(address) is some(contents)
+      and @has_sector(address, contents)
+  }
+    and every address, contents in scan {
+      if serial_in(contents) == @serial { @addresses.has(address) }
+    }
+    and every version in @versions {
+      version.serial == @serial and any address in @addresses {
+        scan.get(address) is some(:entry(entry)) and entry.version == version
+      }
+    }
+}
+
+pub type Records { pub readonly by_serial: Map<Serial, Record> }
   claim every serial, record in @by_serial { record.serial == serial }
 
-pub fn Records.new() -> Records { Records {} }
+// Gathers the sectors of each commit and checkpoint.
+pub fn Records.new(scan: Scan) -> Records {
+  claim if succeeds {
+    every _, record in result.by_serial { record.matches(scan) }
+  }
 
-// Notes what one spare holds.
-pub fn Records.add(edit self, address: Address, contents: Contents) {
-  found = match contents {
-    :checkpoint(serial) => Record { serial, parent: none, size: 1 }
-    :entry(entry) => Record {
-      serial: entry.version.serial,
-      parent: entry.parent,
-      size: entry.commit_size,
+  claim if succeeds {
+    every _, contents in scan {
+      if serial_in(contents) is some(serial) { result.by_serial.has(serial) }
     }
-    :unused | :home(_) => return
   }
 
-  edit record = @by_serial.get_or_insert(found.serial, found)
-  if record.parent != found.parent or record.size != found.size {
-    fail Damage.bad_record(found.serial)
+  var by_serial = Map<Serial, Record>()
+  for address, contents in scan {
+    invariant every serial, record in by_serial { record.serial == serial }
+    invariant every _, record in by_serial {
+      every place in record.addresses {
+        not _rest.has(place)
+          and record.addresses.count_of(place) == 1
+          and scan.get(place) is some(held)
+          and record.has_sector(place, held)
+      }
+    }
+
+    invariant every place, held in scan {
+      if not _rest.has(place) and serial_in(held) is some(serial) {
+        by_serial.get(serial) is some(record) and record.addresses.has(place)
+      }
+    }
+
+    invariant every _, record in by_serial {
+      every version in record.versions {
+        version.serial == record.serial and any place in record.addresses {
+          scan.get(place) is some(:entry(entry)) and entry.version == version
+        }
+      }
+    }
+
+    found = match contents {
+      :checkpoint(serial) => Record { serial, parent: none, size: 1 }
+      :entry(entry) => Record {
+        serial: entry.version.serial,
+        parent: entry.parent,
+        size: entry.commit_size,
+      }
+      :unused | :home(_) => continue
+    }
+
+    edit record = by_serial.get_or_insert(found.serial, found)
+    if record.parent != found.parent or record.size != found.size {
+      fail Damage.bad_record(found.serial)
+    }
+
+    record.addresses.push(address)
+    if contents is :entry(entry) { record.versions.push(entry.version) }
   }
 
-  record.addresses.push(address)
-  if contents is :entry(entry) { record.versions.push(entry.version) }
+  Records { by_serial }
 }
 
 // The record with the highest serial, whole or not.
@@ -68,29 +146,30 @@ pub fn Records.newest(self) -> read Record {
   @by_serial[serial]
 }
 
+// Whether these records are whole, and link back in order to a checkpoint. They start at the newest
+// record, or at that one's parent if it was cut short.
+pub spec fn is_chain(chain: [Record], newest: Record) -> Bool {
+  chain.size > 0
+    and chain[chain.size - 1].parent is none
+    and chain[0].serial
+      == (if newest.addresses.size == newest.size { newest.serial } else { newest.parent })
+    and every record in chain {
+      record.addresses.size == record.size and record.serial <= chain[0].serial <= newest.serial
+    }
+    and every i in 1..chain.size {
+      chain[i - 1].parent == chain[i].serial and chain[i].serial < chain[i - 1].serial
+    }
+}
+
 // Returns the records that count, newest first, ending with a checkpoint.
 //
 // Only the newest record can have been cut short, because each is synced before the next begins. If
 // any other is missing, that's damage, and falling back to an older one would lose reported
 // commits.
 pub fn Records.chain(self) -> List<Record> {
-  claim if succeeds { result.size > 0 and result[result.size - 1].parent is none }
+  claim if succeeds { is_chain(result, @newest()) }
   claim if succeeds {
-    every record in result {
-      record.is_whole() and @by_serial.get(record.serial) == record
-    }
-  }
-
-  claim if succeeds {
-    every i in 1..result.size {
-      result[i - 1].parent == result[i].serial and result[i].serial < result[i - 1].serial
-    }
-  }
-
-  // It starts at the newest record, or at that one's parent if it was cut short.
-  claim if succeeds {
-    newest = @newest()
-    result[0].serial == if newest.is_whole() { newest.serial } else { newest.parent }
+    every record in result { @by_serial.get(record.serial) == record }
   }
 
   newest = @newest()
@@ -109,8 +188,40 @@ fn Records.parent_of(self, child: Record) -> read Record {
   parent
 }
 
+pub fn addresses_in(records: [Record]) -> List<Address> {
+  claim every record in records {
+    every address in record.addresses { result.has(address) }
+  }
+
+  claim every address in result {
+    any record in records { record.addresses.has(address) }
+  }
+
+  records.flat_map(record => record.addresses)
+}
+
+// The newest version of each page that these records have.
+pub fn pages_in(records: [Record]) -> Map<PageNumber, Version> {
+  claim are_pages_of(result, records)
+
+  replay(records.flat_map(record => record.versions))
+}
+
+// Whether the pages come from these records and nowhere else, and no page of theirs is left out or
+// has a newer version there.
+pub spec fn are_pages_of(pages: Map<PageNumber, Version>, records: [Record]) -> Bool {
+  every number, version in pages {
+    version.number == number and any record in records { record.versions.has(version) }
+  }
+    and every record in records {
+      every version in record.versions {
+        pages.get(version.number) is some(kept) and kept.serial >= version.serial
+      }
+    }
+}
+
 // Returns the newest version of each page, in whatever order the versions come.
-pub fn replay(versions: [Version]) -> Map<PageNumber, Version> {
+fn replay(versions: [Version]) -> Map<PageNumber, Version> {
   claim every version in versions {
     result.get(version.number) is some(kept) and kept.serial >= version.serial
   }

@@ -9,9 +9,9 @@ fn entry(serial: Serial, parent: Serial, commit_size: u16 = 1) -> Contents {
 }
 
 fn chain_of(spares: [Contents]) -> List<Serial> {
-  var records = Records()
-  for track, contents in spares { records.add(Address { track, sector: 0 }, contents) }
-  records.chain().map(record => record.serial)
+  var scan = Map<Address, Contents>()
+  for track, contents in spares { scan[Address { track, sector: 0 }] = contents }
+  Records(scan).chain().map(record => record.serial)
 }
 
 test "the chain follows links, wherever the entries are" {
