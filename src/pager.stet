@@ -20,6 +20,12 @@ pub type Pager {
 }
   claim @spares.all == @layout.spares
   claim @drive.timing == @layout.shape.timing
+  claim @tip <= @last_serial
+  claim every number, version in @away {
+    version.number == number and number < @layout.homes.size and version.serial <= @tip
+  }
+
+  claim every method { @layout == old @layout and @tip >= old @tip }
 
 pub data TooLarge { pages: Int, most: Int }
 
@@ -46,6 +52,18 @@ pub data Sweep {
 pub type Access = read_only | read_write
 
 pub fn Pager.open(layout: Layout, access: Access = :read_write) -> Pager {
+  // It starts with just what recovery found.
+  claim if succeeds {
+    any mount.recover(scanned) returned found {
+      scanned == layout
+        and result.layout == layout
+        and result.away == found.away
+        and result.spares.held == found.spares.held
+        and result.tip == found.chain[0].serial
+        and result.last_serial == found.newest.serial
+    }
+  }
+
   found = mount.recover(layout)
   tip = found.chain[0]
   var pager = Pager {
@@ -83,6 +101,19 @@ pub fn Pager.page_count(self) -> Size { @layout.homes.size }
 
 pub fn Pager.read(edit self, number: PageNumber) -> Page {
   require number < @page_count()
+  claim @away == old @away
+  claim if (old @away).get(number) is some(version) { succeeds and result == version.page }
+
+  // Any other page comes from its own home, and never from a commit that recovery didn't find.
+  claim if succeeds and not @away.has(number) {
+    any mount.read(_, _, address) returned contents {
+      address == @layout.homes[number]
+        and contents is some(:home(version))
+        and version.number == number
+        and version.serial <= @tip
+        and result == version.page
+    }
+  }
 
   if @away.get(number) is some(version) { return version.page }
   some(:home(version)) =

@@ -140,6 +140,31 @@ test "a last commit that goes bad after its page went home isn't undone" {
   expect Pager.open(small_layout()) fails Damage.lost_record(2)
 }
 
+test "a home from a commit that the journal doesn't have is damage" {
+  var pager = Pager.open(small_layout())
+  spare = pager.commit(filled([1], 1)).addresses[0]
+  pager.carry_home(1)
+
+  // The spare is readable, so recovery has no reason to look at the homes.
+  Medium.write(small_shape.position(spare), sector.encode(:unused, spare))
+  expect reopened(1) fails Damage.bad_page(1)
+  expect reopened(2) == page_of(0)
+}
+
+test "a home with a good checksum but the wrong contents is damage" {
+  version = Version { number: 1, serial: 0, page: page_of(1) }
+  contents: Contents = each(
+    :unused,
+    :checkpoint(0),
+    :entry(Entry { version, parent: 0, commit_size: 1 }),
+    :home(Version { ..version, number: 2 }),
+  )
+
+  home = small_layout().homes[1]
+  Medium.write(small_shape.position(home), sector.encode(contents, home))
+  expect reopened(1) fails Damage.bad_page(1)
+}
+
 test "a checkpoint that goes bad before the next commit loses nothing" {
   var pager = Pager.open(small_layout())
   _ = pager.commit(filled([1], 1))
