@@ -45,7 +45,7 @@ pub type Mount {
   claim every record in @chain {
     every address in record.addresses { @spares.held.has(address) }
   }
-  claim every address in @unreadable { not @spares.held.has(address) }
+  claim every address in @unreadable { @spares.free.has(address) }
 
   // The pages that are away are the chain's, each in its newest version.
   claim are_pages_of(@away, @chain)

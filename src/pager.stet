@@ -25,7 +25,28 @@ pub type Pager {
     version.number == number and number < @layout.homes.size and version.serial <= @tip
   }
 
-  claim every method { @layout == old @layout and @tip >= old @tip }
+  claim every method {
+    @layout == old @layout and @tip >= old @tip and @last_serial >= old @last_serial
+  }
+
+  // A page stays away until that very version has been written home, or a newer one replaces it.
+  claim every method {
+    every number, version in old @away {
+      @away.get(number) == version
+        or went_home(old @layout, version)
+        or (@away.get(number) is some(newer) and newer.serial > version.serial)
+    }
+  }
+
+  // Only a commit adds a version.
+  claim every method except [commit] {
+    every number, version in @away { (old @away).get(number) == version }
+  }
+
+  // Only a checkpoint frees a spare.
+  claim every method {
+    Spares.release_all_but called or every address in old @spares.held { @spares.held.has(address) }
+  }
 
 pub data TooLarge { pages: Int, most: Int }
 
@@ -90,7 +111,7 @@ pub fn Pager.open(layout: Layout, access: Access = :read_write) -> Pager {
 //
 // A spare that reads as wiped is wiped again, since the sync after the first time may have failed.
 fn Pager.wipe(edit self, unreadable: [Address]) {
-  proved require every address in unreadable { not @spares.held.has(address) }
+  proved require every address in unreadable { @spares.free.has(address) }
 
   if unreadable.is_empty() { return }
   for address in @drive.plan_pass(unreadable) { @write(address, none) }
@@ -140,6 +161,23 @@ pub fn Pager.commit(edit self, pages: Map<PageNumber, Page>) -> Receipt {
     every number, page in pages { @away.get(number)?.page == page }
   }
 
+  // Each page gets one entry, in a spare that stays held. The serial is past any on the disk.
+  claim if succeeds { result.serial == @tip and @tip > old @last_serial }
+  claim if succeeds {
+    Pager.write_spare.calls.size == pages.size + Pager.write_checkpoint.calls.size
+  }
+
+  claim if succeeds {
+    every number, page in pages {
+      has_entry(@spares, Version { number, serial: result.serial, page }, pages.size)
+    }
+  }
+
+  // No other page changes, and none does if the commit fails.
+  claim every number, version in @away {
+    (old @away).get(number) == version or (succeeds and pages.has(number))
+  }
+
   // One spare holds the last checkpoint, and one always stays free for the next.
   most = @spares.all.size - 2
   if pages.size > most { fail TooLarge { pages: pages.size, most } }
@@ -183,6 +221,8 @@ pub fn Pager.sweep(edit self, deadline: Micros? = none) -> Sweep {
   began = @drive.now
   waiting = @away.size
   for number in @in_pass_order(@away.keys()) {
+    invariant if deadline is some(time) { @drive.now <= max(time, began) }
+
     if not @has_time_for(@layout.homes[number], deadline) { break }
     @carry_home(number)
   }
@@ -218,6 +258,12 @@ fn Pager.write_checkpoint(edit self) -> Address {
   claim before Medium.write(_, _) { Medium.sync returned _ }
   claim before Spares.release_all_but(_, _) { Medium.write returned _ and is_synced() }
 
+  // The spare that stays held is the checkpoint's, and the next commit links to it.
+  claim if succeeds {
+    @spares.held == [result]
+      and Pager.write(address: result, contents: Contents.checkpoint(@tip)) returned _
+  }
+
   Medium.sync()
   serial = @take_serial()
   address = @write_spare(:checkpoint(serial))
@@ -234,6 +280,8 @@ fn Pager.take_serial(edit self) -> Serial {
 
 // Writes to the free spare that can be reached soonest, and holds it.
 fn Pager.write_spare(edit self, contents: Contents) -> Address {
+  proved require @is_next_in_journal(contents)
+  claim if succeeds { Pager.write(address: result, contents: contents) returned _ }
   claim if succeeds { is_soonest_free(old @spares, old @drive, result) }
   claim if succeeds { @spares.held == old @spares.held + [result] }
   claim before Pager.write(_, address, _) { is_soonest_free(old @spares, old @drive, address) }
@@ -255,6 +303,7 @@ fn Pager.write(edit self, address: Address, contents: Contents?) {
     is_soonest_free(@spares, @drive, address)
   }
 
+  proved require @may_write(address, contents)
   claim has_passed_over(old @drive, @drive, address)
   claim Medium.write.calls.size <= 1
   claim before Medium.write(position, bytes) {
@@ -270,6 +319,41 @@ fn Pager.write(edit self, address: Address, contents: Contents?) {
   @drive.pass_over(address)
   bytes = if contents is some(written) { sector.encode(written, address) } else { sector.wiped }
   Medium.write(@layout.shape.position(address), bytes)
+}
+
+// A home only ever gets its page's newest version, and only a free spare is wiped.
+spec fn Pager.may_write(self, address: Address, contents: Contents?) -> Bool {
+  match contents {
+    some(:home(version)) =>
+      @away.get(version.number) == version and @layout.homes.get(version.number) == address
+    some(other) => @is_next_in_journal(other)
+    none => @spares.free.has(address)
+  }
+}
+
+// A record takes the latest serial. A commit links to the tip, and a checkpoint says that no page
+// is away.
+spec fn Pager.is_next_in_journal(self, contents: Contents) -> Bool {
+  @last_serial > @tip and match contents {
+    :entry(entry) => entry.version.serial == @last_serial and entry.parent == @tip
+    :checkpoint(serial) => serial == @last_serial and @away.is_empty()
+    :unused | :home(_) => false
+  }
+}
+
+spec fn went_home(layout: Layout, version: Version) -> Bool {
+  any Pager.write(_, address, contents) returned _ {
+    layout.homes.get(version.number) == address and contents == Contents.home(version)
+  }
+}
+
+spec fn has_entry(spares: Spares, version: Version, commit_size: Int) -> Bool {
+  any Pager.write(_, address, contents) returned _ {
+    spares.held.has(address)
+      and contents is some(:entry(entry))
+      and entry.version == version
+      and entry.commit_size == commit_size
+  }
 }
 
 // Whether every write so far has been followed by a sync that worked.
