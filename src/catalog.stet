@@ -36,6 +36,7 @@ pub fn list(edit pager: Pager) -> List<Item> {
 // Makes all of these changes in one commit, or none if any is refused. Returns none if there was
 // nothing to write.
 pub fn apply(edit pager: Pager, changes: [Change]) -> Receipt? {
+  proved require pager.access is :read_write
   claim Pager.commit.calls.size <= 1
 
   var draft = Draft {}

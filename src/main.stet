@@ -24,7 +24,7 @@ import ./wording
 // These make the pager's claims cover every sector that's changed, and every spare that's freed. A
 // refresh also writes a sector, but with the bytes that it already has.
 claim never uses Medium.write except [Pager.write, Medium.refresh]
-claim never uses Medium.refresh except [Pager.open]
+claim never uses Medium.refresh except [pager.save_again]
 claim never uses Spares.release_all_but except [Pager.write_checkpoint]
 
 // The head and the clock move for each read and write, and otherwise only time passes, while idle.

@@ -4,13 +4,14 @@ import ./drive { Address, Drive, Micros, has_passed_over }
 import ./layout { Layout }
 import ./medium { Medium }
 import ./mount
-import ./recovery { Damage }
+import ./recovery { Damage, Record }
 import ./sector { Contents, Entry, Page, PageNumber, Serial, Version }
 import ./spares { Spares }
 
 // If a write or a sync fails, drop the pager and open another, which finds out what the disk holds.
 pub type Pager {
   pub readonly layout: Layout,
+  pub readonly access: Access,
   pub readonly drive: Drive,
   pub readonly spares: Spares,
   // The pages that are newer in the journal than at home. No others are kept in memory.
@@ -26,7 +27,10 @@ pub type Pager {
   }
 
   claim every method {
-    @layout == old @layout and @tip >= old @tip and @last_serial >= old @last_serial
+    @layout == old @layout
+      and @access == old @access
+      and @tip >= old @tip
+      and @last_serial >= old @last_serial
   }
 
   // A page stays away until that very version has been written home, or a newer one replaces it.
@@ -85,10 +89,27 @@ pub fn Pager.open(layout: Layout, access: Access = :read_write) -> Pager {
     }
   }
 
+  // Opening to read changes nothing.
+  claim if succeeds { result.access == access }
+  claim if access is :read_only { Pager.write never called and Medium.refresh never called }
+
+  // Opening to write first saves the last record, and then wipes each unreadable spare.
+  claim before Pager.write(_, _, _) { has_saved_tip(layout) }
+  claim if succeeds and access is :read_write {
+    has_saved_tip(layout) and after Pager.write returned _ { Medium.sync returned _ }
+  }
+
+  claim if succeeds and access is :read_write {
+    any mount.recover(_) returned found {
+      every spare in found.unreadable { was_wiped(spare) }
+    }
+  }
+
   found = mount.recover(layout)
   tip = found.chain[0]
   var pager = Pager {
     layout,
+    access,
     drive: found.drive,
     spares: found.spares,
     away: found.away,
@@ -98,12 +119,31 @@ pub fn Pager.open(layout: Layout, access: Access = :read_write) -> Pager {
 
   if access is :read_only { return pager }
 
-  // The run that wrote the last record may have died before it was saved. Nothing can be built on
-  // it, or overwritten because of it, until it is.
-  for address in tip.addresses { Medium.refresh(layout.shape.position(address)) }
-  Medium.sync()
+  save_again(layout, tip)
   pager.wipe(found.unreadable)
   pager
+}
+
+// The run that wrote the last record may have died before it was saved. Nothing can be built on it,
+// or overwritten because of it, until it is.
+fn save_again(layout: Layout, record: Record) {
+  claim if succeeds {
+    every address in record.addresses { Medium.refresh(layout.shape.position(address)) returned _ }
+  }
+
+  claim if succeeds {
+    after Medium.refresh(_) returned _ { Medium.sync returned _ }
+  }
+
+  for at, address in record.addresses {
+    invariant every done in record.addresses[..at] {
+      Medium.refresh(layout.shape.position(done)) returned _
+    }
+
+    Medium.refresh(layout.shape.position(address))
+  }
+
+  Medium.sync()
 }
 
 // A torn spare may hold part of a record whose serial is about to be used again. If a later write
@@ -111,10 +151,20 @@ pub fn Pager.open(layout: Layout, access: Access = :read_write) -> Pager {
 //
 // A spare that reads as wiped is wiped again, since the sync after the first time may have failed.
 fn Pager.wipe(edit self, unreadable: [Address]) {
+  proved require @access is :read_write
   proved require every address in unreadable { @spares.free.has(address) }
+  claim if succeeds {
+    every spare in unreadable { was_wiped(spare) }
+  }
 
   if unreadable.is_empty() { return }
-  for address in @drive.plan_pass(unreadable) { @write(address, none) }
+  plan = @drive.plan_pass(unreadable)
+  for at, address in plan {
+    invariant every spare in plan[..at] { was_wiped(spare) }
+
+    @write(address, none)
+  }
+
   Medium.sync()
 }
 
@@ -155,6 +205,7 @@ fn Pager.in_pass_order(self, numbers: [PageNumber]) -> List<PageNumber> {
 
 // Changes all of these pages or none of them. When it returns, the change is durable.
 pub fn Pager.commit(edit self, pages: Map<PageNumber, Page>) -> Receipt {
+  proved require @access is :read_write
   require not pages.is_empty(), pages.all((number, _) => number < @page_count())
   claim if succeeds { is_synced() }
   claim if succeeds {
@@ -203,6 +254,8 @@ pub fn Pager.commit(edit self, pages: Map<PageNumber, Page>) -> Receipt {
 
 // Lets this much time pass, and sweeps for as much of it as that takes.
 pub fn Pager.idle(edit self, duration: Micros) -> Sweep {
+  proved require @access is :read_write
+
   // Sweeping never holds up whatever comes next.
   claim if succeeds { @drive.now == old @drive.now + duration }
   claim before Drive.rest_until(drive, _) { drive.now <= old @drive.now + duration }
@@ -216,6 +269,7 @@ pub fn Pager.idle(edit self, duration: Micros) -> Sweep {
 // Carries pages home in one pass across the disk, and then writes a checkpoint. It stops before any
 // write that would end after the deadline.
 pub fn Pager.sweep(edit self, deadline: Micros? = none) -> Sweep {
+  proved require @access is :read_write
   claim if succeeds and deadline is some(time) { @drive.now <= max(time, old @drive.now) }
 
   began = @drive.now
@@ -248,12 +302,15 @@ fn Pager.has_time_for(self, address: Address, deadline: Micros?) -> Bool {
 
 // This needs no sync, and may even be torn, since the journal keeps its copy until the checkpoint.
 fn Pager.carry_home(edit self, number: PageNumber) {
+  proved require @access is :read_write
+
   @write(@layout.homes[number], :home(@away[number]))
   _ = @away.swap_remove(number)
 }
 
 // The checkpoint goes to the soonest spare too, so the head never has to visit a fixed place.
 fn Pager.write_checkpoint(edit self) -> Address {
+  proved require @access is :read_write
   proved require @away.is_empty()
   claim before Medium.write(_, _) { Medium.sync returned _ }
   claim before Spares.release_all_but(_, _) { Medium.write returned _ and is_synced() }
@@ -280,6 +337,7 @@ fn Pager.take_serial(edit self) -> Serial {
 
 // Writes to the free spare that can be reached soonest, and holds it.
 fn Pager.write_spare(edit self, contents: Contents) -> Address {
+  proved require @access is :read_write
   proved require @is_next_in_journal(contents)
   claim if succeeds { Pager.write(address: result, contents: contents) returned _ }
   claim if succeeds { is_soonest_free(old @spares, old @drive, result) }
@@ -295,6 +353,11 @@ fn Pager.write_spare(edit self, contents: Contents) -> Address {
 
 // Wipes the sector if there are no contents.
 fn Pager.write(edit self, address: Address, contents: Contents?) {
+  // A pager that was opened to read hasn't saved the last record, so it never writes. The plain
+  // `require` lets tests see that too.
+  require @access is :read_write
+  proved require @access is :read_write
+
   // Nothing is ever written over a spare that's held.
   proved require not (@layout.spares.has(address) and @spares.held.has(address))
 
@@ -354,6 +417,14 @@ spec fn has_entry(spares: Spares, version: Version, commit_size: Int) -> Bool {
       and entry.version == version
       and entry.commit_size == commit_size
   }
+}
+
+spec fn was_wiped(spare: Address) -> Bool {
+  any Pager.write(_, address, contents) returned _ { address == spare and contents is none }
+}
+
+spec fn has_saved_tip(layout: Layout) -> Bool {
+  any mount.recover(_) returned found { save_again(layout, found.chain[0]) returned _ }
 }
 
 // Whether every write so far has been followed by a sync that worked.

@@ -42,6 +42,19 @@ test "a commit that lacks an entry is dropped, and its serial isn't used again" 
   expect [reopened(1), reopened(2), reopened(3)] == [page_of(1), page_of(0), page_of(3)]
 }
 
+test "opening to write saves the last record again, and opening to read doesn't" {
+  var pager = Pager.open(small_layout())
+  _ = pager.commit(filled([1], 1))
+  last = pager.commit(filled([2, 3, 4], 2)).addresses.map(address => small_shape.position(address))
+  (refreshes, syncs) = (Medium.refresh.calls.size, Medium.sync.calls.size)
+  _ = Pager.open(small_layout(), :read_only)
+  expect (Medium.refresh.calls.size, Medium.sync.calls.size) == (refreshes, syncs)
+
+  _ = Pager.open(small_layout(), :read_write)
+  expect Medium.refresh.calls[refreshes..].map(call => call.args.position).sorted() == last.sorted()
+  expect Medium.sync.calls.size == syncs + 1
+}
+
 test "each opening to write wipes the spares that can't be read, until they're reused" {
   var pager = Pager.open(small_layout())
   torn = small_shape.position(pager.commit(filled([1], 1)).addresses[0])

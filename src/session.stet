@@ -10,6 +10,8 @@ pub type Outcome = committed(Receipt?) | looked_up(label: Text, Item?) | idled(S
 pub data Stopped { line: Int, message: LogLine }
 
 pub fn perform(edit pager: Pager, step: Step) -> Outcome {
+  proved require pager.access is :read_write
+
   match step.action {
     :commit(changes) => {
       receipt = catalog.apply(edit pager, changes) catch e {
