@@ -48,6 +48,8 @@ pub fn Image.open_pager(self) -> Pager {
 
 pub Image is Medium {
   fn read(self, position: Size) -> Sector {
+    claim if succeeds { was_read(position, result) }
+
     var sector = [u8(0); sector_size]
     sector.copy_from(
       @file.read_exact(offset_of(position), sector_size) else fail @file.error(:changed)
@@ -55,15 +57,40 @@ pub Image is Medium {
     sector
   }
 
-  fn write(self, position: Size, sector: Sector) { @file.write_at(offset_of(position), sector) }
+  fn write(self, position: Size, sector: Sector) {
+    claim before io.File.write_at(_, at, bytes) { at == start_of(position) and bytes == sector }
+    claim if succeeds { io.File.write_at returned _ }
+
+    @file.write_at(offset_of(position), sector)
+  }
 
   // This blocks, unlike `File.sync`, so the port needs no cases for a wait that's cut short.
   fn sync(self) {
+    claim if succeeds { Disk.sync returned :done }
+
     if Disk.sync(@file.handle, false) is :failed(reason) { fail @file.error(reason) }
   }
 
   // Writing the same bytes again makes the operating system treat them as unsaved.
-  fn refresh(self, position: Size) { @write(position, @read(position)) }
+  fn refresh(self, position: Size) {
+    // It only writes what it has just read, to the place that it read it from.
+    claim before io.File.write_at(_, at, bytes) {
+      at == start_of(position) and was_read(position, bytes)
+    }
+
+    claim if succeeds { io.File.write_at returned _ }
+
+    @write(position, @read(position))
+  }
+}
+
+// Where the claims expect a sector to be in the file.
+spec fn start_of(position: Size) -> Int { sector_size + position * sector_size }
+
+spec fn was_read(position: Size, bytes: [u8]) -> Bool {
+  any io.File.read_exact(_, at, _) returned some(found) {
+    at == start_of(position) and found == bytes
+  }
 }
 
 fn offset_of(position: Size) -> Int { (position + 1) * sector_size }

@@ -1,3 +1,5 @@
+import arrays
+import random
 import system { FakeDisk }
 import ./disks { blank_disk, small_shape }
 
@@ -21,6 +23,22 @@ test "sectors follow the header in order" {
   }
 
   expect Fs.files["d"].size == 25 * 512 and Fs.files["d"][1536..2048] == [7; 512]
+}
+
+test "a refresh leaves every byte of the image as it was" (seed: u32) {
+  var rng = random.new(seed)
+  create(
+    "d",
+    small_shape,
+    List.filled_by(24, _ => arrays.map([u8(0); 512], _ => u8.wrap(rng.next()))),
+  )
+  before = copy Fs.files["d"]
+  with Medium = open("d", :read_write) {
+    for position in 0..24 {
+      Medium.refresh(position)
+      expect Fs.files["d"] == before
+    }
+  }
 }
 
 test "a file that's been cut short is refused" {

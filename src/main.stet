@@ -7,7 +7,7 @@ import system
 import ./bucket { BadItem, Bucket, Item }
 import ./catalog { Change, Refusal }
 import ./drive { Drive, SectorCount, SectorTime, SeekTime, Timing }
-import ./image { NotAnImage }
+import ./image { Image, NotAnImage }
 import ./inspect
 import ./layout { Layout, Shape, SparesPerTrack, TrackCount }
 import ./medium { Medium, PowerLost }
@@ -22,7 +22,8 @@ import ./spares { Spares }
 import ./wording
 
 // These make the pager's claims cover every sector that's changed, and every spare that's freed. A
-// refresh also writes a sector, but with the bytes that it already has.
+// refresh also writes a sector, but Image.refresh claims that it's with the bytes that were there.
+claim never uses files except [files.read, image.create, image.open, Image.write, Image.sync]
 claim never uses Medium.write except [Pager.write, Medium.refresh]
 claim never uses Medium.refresh except [pager.save_again]
 claim never uses Spares.release_all_but except [Pager.write_checkpoint]
@@ -162,6 +163,9 @@ fn read_script(file: cli.FileOrDash) -> List<Step> {
 }
 
 fn run_script(path: Path, steps: [Step], options: Run) {
+  // After a failure, the pager may not know what's on the disk.
+  claim before session.perform(_, _) { session.perform never failed }
+
   disk = image.open(path, :read_write)
   var pager = disk.open_pager()
   with Medium = disk, Medium = PowerCut { writes_left: options.cut_power_after } {

@@ -47,6 +47,11 @@ pub type Pager {
     every number, version in @away { (old @away).get(number) == version }
   }
 
+  // A write or a sync that fails is never passed over.
+  claim every method {
+    if succeeds { Medium.write never failed and Medium.sync never failed }
+  }
+
   // Only a checkpoint frees a spare.
   claim every method {
     Spares.release_all_but called or every address in old @spares.held { @spares.held.has(address) }

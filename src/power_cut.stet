@@ -7,6 +7,9 @@ pub data PowerCut { writes_left: Int? }
 
 pub PowerCut is Medium {
   fn write(edit self, position: Size, sector: Sector) {
+    claim before Medium.write(written, _) { written == position }
+    claim if succeeds { last Medium.write(position, sector) returned _ }
+
     if @writes_left == 0 {
       Medium.write(position, torn(sector))
       fail PowerLost {}
@@ -16,7 +19,21 @@ pub PowerCut is Medium {
     Medium.write(position, sector)
   }
 
-  forward read, sync, refresh
+  // The pager's claims only say that it calls these, so each has to reach the disk underneath.
+  fn sync(self) {
+    claim if succeeds { Medium.sync returned _ }
+
+    Medium.sync()
+  }
+
+  fn refresh(self, position: Size) {
+    claim if succeeds { Medium.refresh(position) returned _ }
+    claim never uses Medium.write except [Medium.refresh]
+
+    Medium.refresh(position)
+  }
+
+  forward read
 }
 
 // The head writes the first half, and leaves noise in the rest.

@@ -3,6 +3,7 @@ import ./bucket { Item }
 import ./catalog { Refusal }
 import ./pager { Pager, Receipt, Sweep, TooLarge }
 import ./script { Step }
+import ./medium { Medium }
 
 pub type Outcome = committed(Receipt?) | looked_up(label: Text, Item?) | idled(Sweep)
 
@@ -11,6 +12,7 @@ pub data Stopped { line: Int, message: LogLine }
 
 pub fn perform(edit pager: Pager, step: Step) -> Outcome {
   proved require pager.access is :read_write
+  claim if succeeds { Medium.write never failed and Medium.sync never failed }
 
   match step.action {
     :commit(changes) => {
