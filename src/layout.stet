@@ -25,7 +25,19 @@ pub fn Shape.position(self, address: Address) -> Size {
   address.track * @timing.sectors + address.sector
 }
 
+pub spec fn Shape.has(self, address: Address) -> Bool {
+  address.track < @tracks and address.sector < @timing.sectors
+}
+
+// The other claims are about addresses, so a write to one mustn't land on another.
+pub proof fn positions_differ(shape: Shape, a: Address, b: Address) {
+  require shape.has(a), shape.has(b), a != b
+  claim shape.position(a) != shape.position(b) and shape.position(a) < shape.sector_count()
+}
+
 pub fn Shape.addresses(self) -> List<Address> {
+  claim every at, address in result { @has(address) and @position(address) == at }
+
   sectors = @timing.sectors
   List.filled_by(@sector_count(), at => Address { track: at / sectors, sector: at % sectors })
 }
@@ -63,6 +75,12 @@ pub type Layout {
 }
   // Carrying a page home can't overwrite the journal.
   claim every home in @homes { not @spares.has(home) }
+
+  // Nor can it overwrite another page.
+  claim every i in 0..@homes.size {
+    every j in 0..i { @homes[i] != @homes[j] }
+  }
+  claim every address in @spares + @homes { @shape.has(address) }
 
 pub fn Layout.new(shape: Shape, placement: Placement) -> Layout {
   addresses = shape.addresses()
