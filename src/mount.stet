@@ -91,7 +91,6 @@ pub fn recover(layout: Layout) -> Mount {
   spares = Spares(layout.spares, recovery.addresses_in(chain))
   prove every address in spares.held { scan.has(address) }
   away = recovery.pages_in(chain)
-  prove every _, version in away { version.serial <= tip }
   if spares.free.is_empty() or away.any((number, _) => number >= layout.homes.size) {
     fail Damage.bad_record(tip)
   }

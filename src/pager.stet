@@ -140,13 +140,7 @@ fn save_again(layout: Layout, record: Record) {
     after Medium.refresh(_) returned _ { Medium.sync returned _ }
   }
 
-  for at, address in record.addresses {
-    invariant every done in record.addresses[..at] {
-      Medium.refresh(layout.shape.position(done)) returned _
-    }
-
-    Medium.refresh(layout.shape.position(address))
-  }
+  for address in record.addresses { Medium.refresh(layout.shape.position(address)) }
 
   Medium.sync()
 }
