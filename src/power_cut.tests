@@ -1,6 +1,19 @@
-import ./disks { blank_disk }
+// Notes what reaches it. `Medium.refresh.calls` wouldn't do, since it also lists a call that gets
+// no further than the PowerCut.
+type DiskUnderneath {
+  written: List<(Size, Sector)> = [],
+  refreshed: List<Size> = [],
+  syncs: Int = 0,
+}
 
-with Medium = blank_disk()
+DiskUnderneath is Medium {
+  fn read(self, _position: Size) -> Sector { [0; 512] }
+  fn write(edit self, position: Size, sector: Sector) { @written.push((position, sector)) }
+  fn sync(edit self) { @syncs += 1 }
+  fn refresh(edit self, position: Size) { @refreshed.push(position) }
+}
+
+with Medium = DiskUnderneath {}
 
 test "it passes on that many writes, and tears the next" {
   with Medium = PowerCut { writes_left: 1 } {
@@ -8,16 +21,17 @@ test "it passes on that many writes, and tears the next" {
     expect Medium.write(4, [2; 512]) fails PowerLost {}
   }
 
-  expect Medium.sectors[3] == [1; 512]
-  expect Medium.sectors[4][..256] == [2; 256] and Medium.sectors[4][256..] == [253; 256]
+  expect Medium.written is [(3, whole), (4, half)]
+    and whole == [1; 512]
+    and half[..256] == [2; 256]
+    and half[256..] == [253; 256]
 }
 
-test "a refresh and a sync reach the disk, change nothing, and don't count as writes" {
+test "a refresh and a sync reach the disk, write nothing, and don't count as writes" {
   with Medium = PowerCut { writes_left: 0 } {
     Medium.refresh(3)
     Medium.sync()
   }
 
-  expect Medium.refresh(3) called and Medium.sync called
-  expect Medium.sectors == blank_disk().sectors
+  expect Medium.refreshed == [3] and Medium.syncs == 1 and Medium.written.is_empty()
 }
