@@ -141,7 +141,6 @@ fn save_again(layout: Layout, record: Record) {
   }
 
   for address in record.addresses { Medium.refresh(layout.shape.position(address)) }
-
   Medium.sync()
 }
 
@@ -172,6 +171,12 @@ pub fn Pager.page_count(self) -> Size { @layout.homes.size }
 pub fn Pager.read(edit self, number: PageNumber) -> Page {
   require number < @page_count()
   claim @away == old @away
+  claim if @away.has(number) {
+    @drive == old @drive
+  } else {
+    has_passed_over(old @drive, @drive, @layout.homes[number])
+  }
+
   claim if (old @away).get(number) is some(version) { succeeds and result == version.page }
 
   // Any other page comes from its own home, and never from a commit that recovery didn't find.
@@ -208,7 +213,7 @@ pub fn Pager.commit(edit self, pages: Map<PageNumber, Page>) -> Receipt {
   require not pages.is_empty(), pages.all((number, _) => number < @page_count())
   claim if succeeds { is_synced() }
   claim if succeeds {
-    every number, page in pages { @away.get(number)?.page == page }
+    every number, page in pages { @away.get(number) == Version { number, serial: @tip, page } }
   }
 
   // Each page gets one entry, in a spare that stays held. The serial is past any on the disk.
