@@ -104,6 +104,7 @@ fn scan_spares(edit drive: Drive, layout: Layout) -> Scan {
   claim if succeeds { is_scan_of(layout, result) }
 
   var scan = Map<Address, Contents>()
+  scan.reserve(layout.spares.size)
   plan = drive.plan_pass(layout.spares)
   for at, address in plan {
     invariant every spare, _ in scan { plan[..at].has(spare) }
