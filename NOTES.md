@@ -22,6 +22,8 @@ The spec is a short brief, so these are decisions that the owner may want to cha
 4. A spare is reused only when recovery no longer needs it.
 5. A stale sector from an earlier commit is never replayed over a newer page.
 6. A damaged sector is never passed off as part of the catalog.
+7. Nothing is written until the last record is safely on the disk, and saving it again changes none
+   of its bytes.
 
 ## Other rules
 - Every command starts by recovering, with the head on track 0 at time 0. No simulated time passes
@@ -44,4 +46,5 @@ The spec is a short brief, so these are decisions that the owner may want to cha
   Each command that may write also fills such a spare with zeros first. That takes simulated time,
   and doesn't count toward `--cut-power-after`.
 - Runs on one image take turns, apart from those that only read it.
-- The computer's own disk is trusted not to change, in a power cut, bytes that a write left the same.
+- The computer's own disk is trusted not to change, in a power cut, bytes that a write left the same,
+  and not to put a sector that was synced back to what it held before.

@@ -64,27 +64,54 @@ for a damaged disk, and 4 after `--cut-power-after` has cut the power.
   then are the other spares free. Nothing at a fixed place says where the journal is.
 - **Recovery** (src/mount.stet, src/recovery.stet) reads every spare, and follows the links from the
   newest whole commit back to a checkpoint. Whatever isn't on that chain is stale.
+  A command that may write then wipes any torn spare, so that a later torn write can't complete it.
 - **The catalog** (src/catalog.stet) is a hash table with a bucket in each page.
 
 ## What's proved
-- Each journal write takes a free spare that no other free spare could be reached before, under the
-  timing model. Moving the simulated head and clock afterward is only tested.
-- No commit or sweep writes over a spare that's held. Every spare in the recovered chain starts out
-  held, and so is each that's written later. They're only freed by a checkpoint, when no page is
-  listed as away, with a sync before it and after it. Keeping that list right is only tested. So is
-  opening a disk to write, which saves the last record's sectors again with the same bytes.
-- A commit only returns after a sync has followed its last write.
-- If recovery accepts a disk, its chain is unbroken, has only records with all of their sectors, and
-  runs from the newest record (or its parent, if it was cut short) to a checkpoint. Replay keeps the
-  newest version of each page that it's given. Gathering the sectors into records, passing their
-  pages to replay, and accepting every disk that a crash can leave are only tested.
-- Every kind of sector decodes to what was encoded, and no bytes can crash that decoder.
+These are about what one run does with the sectors that it reads. They don't say that recovery or a
+commit ever succeeds, or what a crash leaves for the next run. That's only tested.
+
+- **The soonest spare.** Each journal write takes a free spare that no other free spare could be
+  reached before, under the timing model. Each read and write leaves the head on its track, and the
+  clock at the end of the first pass of its sector that the head could catch. A sweep ends within
+  its idle time.
+- **Reusing a spare.** Nothing writes over a spare that's held. Every spare in the recovered chain
+  starts out held, and so is each that a commit or a checkpoint writes. They're only freed by a
+  checkpoint, when no page is away, with a sync before it and after it. Every page in the chain or
+  in a later commit is away until that very version has been written home, or a newer one replaces
+  it.
+- **Recovery.** It reads every spare. If it accepts the disk, its chain is unbroken, and runs from
+  the newest record (or its parent, if it was cut short) to a checkpoint. Each record there is
+  whole, and is made of just the sectors with its serial. The pager starts with the newest version
+  of each page in that chain, and with no others.
+- **Stale pages.** A page that's away is served in that version, and only that version is written to
+  its home. Any other page is served from its own home, and only if the sector decodes, has the
+  page's number, and is no newer than the chain. If any spare is unreadable, recovery first checks
+  that no readable home is newer than the chain.
+- **A commit** writes one entry for each of its pages, with a serial past all that recovery found,
+  and a link to the record before. It only returns after a sync has followed its last write. The
+  pager never passes over a write or a sync that failed, and a script stops there.
+- **Opening.** A pager that was opened to read never writes. One that's opened to write first saves
+  the last record's sectors again, and then writes over each unreadable spare, with a sync after
+  each of those two steps.
+- **The image.** Saving a sector again writes just the bytes that were read from that place. Each
+  write and sync that succeeds has reached the file, with or without `--cut-power-after`. No two
+  pages or spares share a place in it. Creating and locking the file, and its header, are only
+  tested.
+- Every kind of sector decodes to what was encoded, and no bytes can crash that decoder. That the
+  checksum notices damage is only tested.
 
 ## What's only tested
-- That reported commits are never lost, and that others are whole or absent. The pager runs beside a
-  plain list of pages through kills, failed syncs, and lost and torn writes. The real commands are
-  tried with a kill, a power loss and a failing disk at their file operations, and two at a time.
+- That reported commits are never lost, that others are whole or absent, and that recovery accepts
+  whatever a crash leaves. On many shapes of disk, the pager runs beside a plain list of pages
+  through kills, failed writes and syncs, and power cuts. A torn write may keep the front, back,
+  middle or ends of its sector. The real commands are tried with a kill, a power loss and a failing
+  disk at their file operations, and two at a time.
 - That one damaged sector is reported or does no harm, unless it's in the last commit (NOTES.md).
-- The catalog, scripts, the order of a sweep, the image file and the report.
+- That the head and the clock are right through a whole run, and how ties are broken. A slow model
+  with its own head and clock follows the pager on many shapes of disk, with each kind of journal.
+- The catalog, scripts, formatting a disk, the order of a sweep, and the report.
 
-That a sweep ends within its idle time is tested, and checked on every call.
+## What's checked as it runs
+Indexes and sums that aren't proved to fit, such as the drive's clock, stop the program if they
+don't. So would a journal write with no free spare. That one always stays free is only tested.
