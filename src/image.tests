@@ -1,4 +1,3 @@
-import arrays
 import random
 import system { FakeDisk }
 import ./disks { blank_disk, small_shape }
@@ -26,12 +25,9 @@ test "sectors follow the header in order" {
 }
 
 test "a refresh leaves every byte of the image as it was" (seed: u32) {
-  var rng = random.new(seed)
-  create(
-    "d",
-    small_shape,
-    List.filled_by(24, _ => arrays.map([u8(0); 512], _ => u8.wrap(rng.next()))),
-  )
+  var rng = random.new(seed), sectors = blank_disk().sectors
+  for edit sector in sectors { sector.copy_from(rng.bytes(512)) }
+  create("d", small_shape, sectors)
   before = copy Fs.files["d"]
   with Medium = open("d", :read_write) {
     for position in 0..24 {
