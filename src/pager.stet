@@ -4,7 +4,7 @@ import ./drive { Address, Drive, Micros, has_passed_over }
 import ./layout { Layout }
 import ./medium { Medium }
 import ./mount
-import ./recovery { Damage, Record }
+import ./recovery { Damage, Record, serial_in }
 import ./sector { Contents, Entry, Page, PageNumber, Serial, Version }
 import ./spares { Spares }
 
@@ -46,6 +46,9 @@ pub type Pager {
   claim every method except [commit] {
     every number, version in @away { (old @away).get(number) == version }
   }
+
+  // The tip only moves to a record that has just been written.
+  claim every method { @tip == old @tip or was_journaled(@tip) }
 
   // A write or a sync that fails is never passed over.
   claim every method {
@@ -226,6 +229,11 @@ pub fn Pager.commit(edit self, pages: Map<PageNumber, Page>) -> Receipt {
     every number, page in pages {
       has_entry(@spares, Version { number, serial: result.serial, page }, pages.size)
     }
+  }
+
+  // It links to the record before, which is a new checkpoint if it had to sweep first.
+  claim before Pager.write(_, _, contents) {
+    if contents is some(:entry(entry)) { entry.parent == old @tip or was_journaled(entry.parent) }
   }
 
   // No other page changes, and none does if the commit fails.
@@ -420,6 +428,12 @@ spec fn has_entry(spares: Spares, version: Version, commit_size: Int) -> Bool {
       and contents is some(:entry(entry))
       and entry.version == version
       and entry.commit_size == commit_size
+  }
+}
+
+spec fn was_journaled(serial: Serial) -> Bool {
+  any Pager.write(_, _, contents) returned _ {
+    contents is some(written) and serial_in(written) == serial
   }
 }
 
