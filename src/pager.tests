@@ -1,4 +1,5 @@
 import ./disks { blank_disk, filled, page_of, small_layout, small_shape }
+import ./sector { Sector }
 
 with Medium = blank_disk()
 
@@ -53,6 +54,32 @@ test "opening to write saves the last record again, and opening to read doesn't"
   _ = Pager.open(small_layout(), :read_write)
   expect Medium.refresh.calls[refreshes..].map(call => call.args.position).sorted() == last.sorted()
   expect Medium.sync.calls.size == syncs + 1
+}
+
+// After a failed sync, a computer can read a sector back from memory once, and then from its disk.
+type Forgetful { sectors: List<Sector>, in_memory: Map<Size, Sector> }
+
+Forgetful is Medium {
+  fn read(edit self, position: Size) -> Sector {
+    @in_memory.swap_remove(position) else @sectors[position]
+  }
+
+  fn write(edit self, position: Size, bytes: Sector) { @sectors[position] = bytes }
+  fn sync(self) {}
+  fn refresh(self, _position: Size) {}
+}
+
+test "nothing is built on a commit that recovery saw, but that's gone when it's saved again" {
+  var pager = Pager.open(small_layout())
+  _ = pager.commit(filled([1], 1))
+  saved = copy Medium.sectors
+  unsaved = small_shape.position(pager.commit(filled([2], 2)).addresses[0])
+  in_memory = Map.of_pairs([(unsaved, Medium.read(unsaved))])
+  with Medium = Forgetful { sectors: saved, in_memory } {
+    pager = Pager.open(small_layout()) catch _ { Pager.open(small_layout()) }
+    _ = pager.commit(filled([3], 3))
+    expect [reopened(1), reopened(2), reopened(3)] == [page_of(1), page_of(0), page_of(3)]
+  }
 }
 
 test "each opening to write wipes the spares that can't be read, until they're reused" {
