@@ -16,6 +16,7 @@ type FailingMedium {
   saved: List<Sector>,
   unsynced: List<(Size, Sector)> = [],
   operations_left: Int? = none,
+  is_forgetful: Bool = false,  // whether it drops from its cache what a failed sync gave up on
 }
 
 fn FailingMedium.new(layout: Layout, seed: u32) -> FailingMedium {
@@ -30,7 +31,13 @@ fn FailingMedium.count_operation(edit self) {
 }
 
 FailingMedium is Medium {
-  fn read(self, position: Size) -> Sector { @cached[position] }
+  fn read(edit self, position: Size) -> Sector {
+    if @is_forgetful and @unsynced.all(write => write.0 != position) and @rng.chance(0.3) {
+      @cached[position] = @saved[position]
+    }
+
+    @cached[position]
+  }
 
   // A write that fails may have been done in part.
   fn write(edit self, position: Size, sector: Sector) {
@@ -44,9 +51,11 @@ FailingMedium is Medium {
     @count_operation()
   }
 
-  fn refresh(edit self, position: Size) {
-    @unsynced.push((position, @cached[position]))
+  fn refresh(edit self, position: Size) -> Sector {
+    sector = @read(position)
+    @unsynced.push((position, sector))
     @count_operation()
+    sector
   }
 
   // A sync that fails may give up on its writes, though reads still see them.
@@ -90,21 +99,26 @@ fn FailingMedium.cut_power(edit self) {
   @cached = @saved
 }
 
+fn pages_of(edit pager: Pager) -> List<Page> {
+  List.filled_by(pager.page_count(), number => pager.read(u16(number)))
+}
+
 fn pages_on(edit medium: FailingMedium) -> List<Page> {
   layout = copy medium.layout
   with Medium = edit medium {
     var pager = Pager.open(layout, :read_only)
-    List.filled_by(pager.page_count(), number => pager.read(u16(number)))
+    pages_of(edit pager)
   }
 }
 
 // What the disk may hold: what was last reported, or that and the commits that failed since.
 type Model { possible: List<List<Page>>, commits: Int = 0 }
 
-// Opens the disk, and commits and idles until the medium fails.
-fn run_until_failure(layout: Layout, edit model: Model, seen: [Page], edit rng: random.Rng) {
-  var pager = Pager.open(layout), pages = copy seen
+// Commits and idles until the medium fails.
+fn run_until_failure(edit pager: Pager, edit model: Model, seen: [Page], edit rng: random.Rng) {
+  var pages = copy seen
   model.possible = [pages]
+  layout = copy pager.layout
   timing = layout.shape.timing
   loop {
     if rng.chance(0.3) {
@@ -142,7 +156,10 @@ fn crash_repeatedly(layout: Layout, seed: u32) {
   for _ in 0..60 {
     medium.operations_left = rng.below(if rng.chance(0.7) { 10 } else { 40 })
     with Medium = edit medium {
-      run_until_failure(layout, edit model, seen, edit rng) catch io.Error(_) {}
+      {
+        var pager = Pager.open(layout)
+        run_until_failure(edit pager, edit model, seen, edit rng)
+      } catch io.Error(_) {}
     }
 
     if rng.chance(0.6) { medium.cut_power() }
@@ -163,6 +180,36 @@ test "through kills, failed syncs and power cuts, commits are whole and never lo
 
 test "runs that failed before unreadable spares were wiped" {
   crash_two_disks(each(575, 3_341_645_930))
+}
+
+// Here a commit that wasn't reported can vanish between two looks, until a writer has opened the
+// disk.
+fn forget_repeatedly(layout: Layout, seed: u32) {
+  var rng = random.new(seed), medium = FailingMedium(layout, seed)
+  var model = Model { possible: [pages_on(edit medium)] }
+  medium.is_forgetful = true
+
+  // Short runs fail at more syncs, and end before a sweep can cover up a bad link.
+  for _ in 0..200 {
+    medium.operations_left = rng.below(if rng.chance(0.9) { 10 } else { 40 })
+    with Medium = edit medium {
+      {
+        var pager = Pager.open(layout)
+        seen = pages_of(edit pager)
+        expect model.possible.has(seen)
+        run_until_failure(edit pager, edit model, seen, edit rng)
+      } catch io.Error(_) {}
+    }
+
+    if rng.chance(0.2) { medium.cut_power() }
+    if rng.chance(0.2) { expect model.possible.has(pages_on(edit medium)) }
+  }
+}
+
+test "no commit is lost if what a failed sync left in memory is dropped at any read" (seed: u32) {
+  var rng = random.new(seed)
+  forget_repeatedly(small_layout(), seed)
+  forget_repeatedly(Layout(random_shape(edit rng), :scattered), seed)
 }
 
 fn damage_each_sector(layout: Layout, seed: u32) {

@@ -72,15 +72,19 @@ pub Image is Medium {
   }
 
   // Writing the same bytes again makes the operating system treat them as unsaved.
-  fn refresh(self, position: Size) {
+  fn refresh(self, position: Size) -> Sector {
     // It only writes what it has just read, to the place that it read it from.
     claim before io.File.write_at(_, at, bytes) {
       at == start_of(position) and was_read(position, bytes)
     }
 
-    claim if succeeds { io.File.write_at returned _ }
+    claim if succeeds {
+      last io.File.write_at(_, _, bytes) returned _ and bytes == result
+    }
 
-    @write(position, @read(position))
+    sector = @read(position)
+    @write(position, sector)
+    sector
   }
 }
 

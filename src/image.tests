@@ -31,7 +31,7 @@ test "a refresh leaves every byte of the image as it was" (seed: u32) {
   before = copy Fs.files["d"]
   with Medium = open("d", :read_write) {
     for position in 0..24 {
-      Medium.refresh(position)
+      expect Medium.refresh(position) == sectors[position]
       expect Fs.files["d"] == before
     }
   }

@@ -9,9 +9,10 @@ pub port Medium {
   write(position: Size, sector: Sector) keeps fails io.Error | PowerLost
   sync() keeps fails io.Error
 
-  // Has the next sync save what this sector reads as now. Otherwise it may not, if an earlier run
-  // wrote it and that run's sync failed. A power cut can't tear a sector that was already saved.
-  refresh(position: Size) keeps fails io.Error
+  // Has the next sync save what this sector reads as now, and returns that. If an earlier run wrote
+  // it and that run's sync failed, it may otherwise go back to what was saved, even between two
+  // reads. A power cut can't tear a sector that was already saved.
+  refresh(position: Size) keeps -> Sector fails io.Error
 }
 
 // The simulated drive lost its power during a write.
@@ -24,5 +25,5 @@ pub Memory is Medium {
   fn read(self, position: Size) -> Sector { @sectors[position] }
   fn write(edit self, position: Size, sector: Sector) { @sectors[position] = sector }
   fn sync(self) {}
-  fn refresh(self, _position: Size) {}
+  fn refresh(self, position: Size) -> Sector { @sectors[position] }
 }

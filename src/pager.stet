@@ -3,8 +3,8 @@
 import ./drive { Address, Drive, Micros, has_passed_over }
 import ./layout { Layout }
 import ./medium { Medium }
-import ./mount
-import ./recovery { Damage, Record, serial_in }
+import ./mount { Mount }
+import ./recovery { Damage, serial_in }
 import ./sector { Contents, Entry, Page, PageNumber, Serial, Version }
 import ./spares { Spares }
 
@@ -114,36 +114,39 @@ pub fn Pager.open(layout: Layout, access: Access = :read_write) -> Pager {
   }
 
   found = mount.recover(layout)
-  tip = found.chain[0]
+  if access is :read_write { save_again(layout, found) }
   var pager = Pager {
     layout,
     access,
     drive: found.drive,
     spares: found.spares,
     away: found.away,
-    tip: tip.serial,
+    tip: found.chain[0].serial,
     last_serial: found.newest.serial,
   }
 
-  if access is :read_only { return pager }
-
-  save_again(layout, tip)
-  pager.wipe(found.unreadable)
+  if access is :read_write { pager.wipe(found.unreadable) }
   pager
 }
 
 // The run that wrote the last record may have died before it was saved. Nothing can be built on it,
 // or overwritten because of it, until it is.
-fn save_again(layout: Layout, record: Record) {
+fn save_again(layout: Layout, found: Mount) {
+  // What's saved is the very record that recovery found.
   claim if succeeds {
-    every address in record.addresses { Medium.refresh(layout.shape.position(address)) returned _ }
+    every address in found.chain[0].addresses {
+      any Medium.refresh(position) returned bytes {
+        position == layout.shape.position(address)
+          and sector.decode(bytes, address) == found.scan.get(address)
+      }
+    }
   }
 
   claim if succeeds {
     after Medium.refresh(_) returned _ { Medium.sync returned _ }
   }
 
-  for address in record.addresses { Medium.refresh(layout.shape.position(address)) }
+  for address in found.chain[0].addresses { _ = Medium.refresh(layout.shape.position(address)) }
   Medium.sync()
 }
 
@@ -442,7 +445,7 @@ spec fn was_wiped(spare: Address) -> Bool {
 }
 
 spec fn has_saved_tip(layout: Layout) -> Bool {
-  any mount.recover(_) returned found { save_again(layout, found.chain[0]) returned _ }
+  any mount.recover(_) returned found { save_again(layout, found) returned _ }
 }
 
 // Whether every write so far has been followed by a sync that worked.

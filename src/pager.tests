@@ -66,7 +66,7 @@ Forgetful is Medium {
 
   fn write(edit self, position: Size, bytes: Sector) { @sectors[position] = bytes }
   fn sync(self) {}
-  fn refresh(self, _position: Size) {}
+  fn refresh(edit self, position: Size) -> Sector { @read(position) }
 }
 
 test "nothing is built on a commit that recovery saw, but that's gone when it's saved again" {

@@ -26,8 +26,11 @@ pub PowerCut is Medium {
     Medium.sync()
   }
 
-  fn refresh(self, position: Size) {
-    claim if succeeds { Medium.refresh(position) returned _ }
+  fn refresh(self, position: Size) -> Sector {
+    claim if succeeds {
+      last Medium.refresh(position) returned bytes and bytes == result
+    }
+
     claim never uses Medium.write except [Medium.refresh]
 
     Medium.refresh(position)

@@ -10,7 +10,11 @@ DiskUnderneath is Medium {
   fn read(self, _position: Size) -> Sector { [0; 512] }
   fn write(edit self, position: Size, sector: Sector) { @written.push((position, sector)) }
   fn sync(edit self) { @syncs += 1 }
-  fn refresh(edit self, position: Size) { @refreshed.push(position) }
+
+  fn refresh(edit self, position: Size) -> Sector {
+    @refreshed.push(position)
+    [9; 512]
+  }
 }
 
 with Medium = DiskUnderneath {}
@@ -29,7 +33,7 @@ test "it passes on that many writes, and tears the next" {
 
 test "a refresh and a sync reach the disk, write nothing, and don't count as writes" {
   with Medium = PowerCut { writes_left: 0 } {
-    Medium.refresh(3)
+    expect Medium.refresh(3) == [9; 512]
     Medium.sync()
   }
 

@@ -67,7 +67,7 @@ SlowDrive is Medium {
   }
 
   fn sync(self) {}
-  fn refresh(self, _position: Size) {}
+  fn refresh(self, position: Size) -> Sector { @sectors[position] }
 }
 
 fn SlowDrive.free(self) -> List<Address> { @layout.spares.filter(spare => not @held.has(spare)) }
