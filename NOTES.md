@@ -45,6 +45,9 @@ The spec is a short brief, so these are decisions that the owner may want to cha
 - If any spare is unreadable, recovery reads every home too, and so is slower until it's reused.
   Each command that may write also fills such a spare with zeros first. That takes simulated time,
   and doesn't count toward `--cut-power-after`.
+- A command whose write or sync fails exits with 2, and its commit may still count. Until a writer
+  has opened the disk, that commit may show in `get` or `list` and then be gone. If it goes just as
+  a writer is opening the disk, that command changes nothing, exits with 2 and says to try again.
 - Runs on one image take turns, apart from those that only read it.
 - The computer's own disk is trusted not to change, in a power cut, bytes that a write left the same,
   and not to put a sector that was synced back to what it held before.

@@ -93,7 +93,8 @@ commit ever succeeds, or what a crash leaves for the next run. That's only teste
   pager never passes over a write or a sync that failed, and a script stops there.
 - **Opening.** A pager that was opened to read never writes. One that's opened to write first saves
   the last record's sectors again, and then writes over each unreadable spare, with a sync after
-  each of those two steps.
+  each of those two steps. It checks each time that what it saved is what recovery read, and
+  doesn't open otherwise.
 - **The image.** Saving a sector again writes just the bytes that were read from that place. Each
   write and sync that succeeds has reached the file, with or without `--cut-power-after`. No two
   pages or spares share a place in it. Creating and locking the file, and its header, are only
@@ -105,8 +106,9 @@ commit ever succeeds, or what a crash leaves for the next run. That's only teste
 - That reported commits are never lost, that others are whole or absent, and that recovery accepts
   whatever a crash leaves. On many shapes of disk, the pager runs beside a plain list of pages
   through kills, failed writes and syncs, and power cuts. A torn write may keep the front, back,
-  middle or ends of its sector. The real commands are tried with a kill, a power loss and a failing
-  disk at their file operations, and two at a time.
+  middle or ends of its sector, and what a failed sync left in memory may be dropped at any read.
+  The real commands are tried with a kill, a power loss and a failing disk at their file
+  operations, and two at a time.
 - That one damaged sector is reported or does no harm, unless it's in the last commit (NOTES.md).
 - That the head and the clock are right through a whole run, and how ties are broken. A slow model
   with its own head and clock follows the pager on many shapes of disk, with each kind of journal.

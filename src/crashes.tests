@@ -5,7 +5,7 @@ import ./disks { blank_disk, filled, page_of, random_shape, small_layout }
 import ./drive { Address }
 import ./layout { Layout }
 import ./medium { Medium }
-import ./pager { Pager }
+import ./pager { Pager, Vanished }
 import ./recovery { Damage }
 import ./sector { Page, PageNumber, Sector, page_size, sector_size }
 
@@ -198,7 +198,7 @@ fn forget_repeatedly(layout: Layout, seed: u32) {
         seen = pages_of(edit pager)
         expect model.possible.has(seen)
         run_until_failure(edit pager, edit model, seen, edit rng)
-      } catch io.Error(_) {}
+      } catch io.Error(_) | Vanished(_) {}
     }
 
     if rng.chance(0.2) { medium.cut_power() }

@@ -12,7 +12,7 @@ import ./inspect
 import ./layout { Layout, Shape, SparesPerTrack, TrackCount }
 import ./medium { Medium, PowerLost }
 import ./mount
-import ./pager { Pager, TooLarge }
+import ./pager { Pager, TooLarge, Vanished }
 import ./power_cut { PowerCut }
 import ./recovery { Damage }
 import ./report
@@ -84,6 +84,7 @@ fn main() -> u8 {
       BadItem(problem) => io.report(exit_unusable, "floppy: {problem.message}")
       io.Error(error) => io.report(exit_unusable, "floppy: {error}")
       NotAnImage(_) => io.report(exit_unusable, "floppy: the file isn't a whole floppy image")
+      Vanished(_) => io.report(exit_unusable, "floppy: an earlier write wasn't saved, so try again")
       Damage(damage) => io.report(exit_damaged, "floppy: the disk is damaged: {damage}")
       PowerLost(_) => io.report(exit_power_lost, "floppy: the drive lost power during a write")
     }

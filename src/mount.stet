@@ -30,7 +30,7 @@ pub type Mount {
   pub readonly unreadable: List<Address>,  // spares that are torn or damaged
   pub readonly spares: Spares,
   pub readonly away: Map<PageNumber, Version>,
-  pub readonly scan: ProofOnly<Scan>,
+  pub readonly scan: Scan,
 }
   // No readable spare has a serial past the newest record's.
   claim @newest.matches(@scan) and every _, contents in @scan {
@@ -95,7 +95,7 @@ pub fn recover(layout: Layout) -> Mount {
     fail Damage.bad_record(tip)
   }
 
-  Mount { drive, chain, newest: records.newest(), unreadable, spares, away, scan: proof_only(scan) }
+  Mount { drive, chain, newest: records.newest(), unreadable, spares, away, scan }
 }
 
 // Leaves out the spares that are torn or damaged.

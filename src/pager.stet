@@ -68,6 +68,10 @@ pub TooLarge is Shown {
   }
 }
 
+// The last record was only in the computer's memory, and was dropped just after recovery read it.
+// Nothing has been changed, and opening again finds what the disk really holds.
+pub data Vanished {}
+
 pub data Receipt {
   serial: Serial,
   addresses: List<Address>,
@@ -146,7 +150,11 @@ fn save_again(layout: Layout, found: Mount) {
     after Medium.refresh(_) returned _ { Medium.sync returned _ }
   }
 
-  for address in found.chain[0].addresses { _ = Medium.refresh(layout.shape.position(address)) }
+  for address in found.chain[0].addresses {
+    saved = Medium.refresh(layout.shape.position(address))
+    if sector.decode(saved, address) != found.scan.get(address) { fail Vanished {} }
+  }
+
   Medium.sync()
 }
 

@@ -76,7 +76,8 @@ test "nothing is built on a commit that recovery saw, but that's gone when it's 
   unsaved = small_shape.position(pager.commit(filled([2], 2)).addresses[0])
   in_memory = Map.of_pairs([(unsaved, Medium.read(unsaved))])
   with Medium = Forgetful { sectors: saved, in_memory } {
-    pager = Pager.open(small_layout()) catch _ { Pager.open(small_layout()) }
+    expect Pager.open(small_layout()) fails Vanished {}
+    pager = Pager.open(small_layout())
     _ = pager.commit(filled([3], 3))
     expect [reopened(1), reopened(2), reopened(3)] == [page_of(1), page_of(0), page_of(3)]
   }
