@@ -167,6 +167,12 @@ fn run_script(path: Path, steps: [Step], options: Run) {
   // After a failure, the pager may not know what's on the disk.
   claim before session.perform(_, _) { session.perform never failed }
 
+  // No step starts until what the last one did has left the program, so the output shows how far a
+  // script got.
+  claim before session.perform(_, _) {
+    after session.perform returned _ { io.write_stdout returned _ }
+  }
+
   disk = image.open(path, :read_write)
   var pager = disk.open_pager()
   with Medium = disk, Medium = PowerCut { writes_left: options.cut_power_after } {
