@@ -40,6 +40,9 @@ The spec is a short brief, so these are decisions that the owner may want to cha
 - `format` never replaces a file.
 - A script with a mistake in it changes nothing. A refused commit stops a script, and the commits
   before it stand. A `get` of a missing label doesn't stop it.
+- `run` writes out each step's line before it starts the next, so after a kill at most one commit is
+  missing from its output. If it can't write, it stops, names the step and exits with 2. The other
+  commands finish their work first, and exit with 101, or with 141 for a closed pipe.
 - A script's idle time can add up to 10^15 ms, so that the drive's clock can't overflow.
 - A report starts each of its disks with every page home.
 - If any spare is unreadable, recovery reads every home too, and so is slower until it's reused.

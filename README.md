@@ -90,7 +90,8 @@ commit ever succeeds, or what a crash leaves for the next run. That's only teste
   that no readable home is newer than the chain.
 - **A commit** writes one entry for each of its pages, with a serial past all that recovery found,
   and a link to the record before. It only returns after a sync has followed its last write. The
-  pager never passes over a write or a sync that failed, and a script stops there.
+  pager never passes over a write or a sync that failed, and a script stops there. A script writes
+  its output after each step, before it starts the next.
 - **Opening.** A pager that was opened to read never writes. One that's opened to write first saves
   the last record's sectors again, and then writes over each unreadable spare, with a sync after
   each of those two steps. It checks each time that what it saved is what recovery read, and

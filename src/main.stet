@@ -68,6 +68,9 @@ data Run {
 
 Options is cli.Cli { image as "IMAGE", command as "COMMAND" }
 
+// The script's step on this line was done, and no later one.
+data OutputLost { line: Int, error: io.Error }
+
 const exit_refused: u8 = 1
 const exit_unusable: u8 = 2
 const exit_damaged: u8 = 3
@@ -81,6 +84,8 @@ fn main() -> u8 {
       TooLarge(refusal) => io.report(exit_refused, "floppy: {refusal}")
       Stopped(stop) => io.report(exit_refused, "floppy: line {stop.line}: {stop.message}")
       BadLine(bad) => io.report(exit_unusable, "floppy: line {bad.line}: {bad.message}")
+      OutputLost(lost) =>
+        io.report(exit_unusable, "floppy: stopped after the step on line {lost.line}: {lost.error}")
       BadItem(problem) => io.report(exit_unusable, "floppy: {problem.message}")
       io.Error(error) => io.report(exit_unusable, "floppy: {error}")
       NotAnImage(_) => io.report(exit_unusable, "floppy: the file isn't a whole floppy image")
@@ -177,7 +182,10 @@ fn run_script(path: Path, steps: [Step], options: Run) {
   var pager = disk.open_pager()
   with Medium = disk, Medium = PowerCut { writes_left: options.cut_power_after } {
     for step in steps {
-      Console.print(wording.outcome(session.perform(edit pager, step)))
+      outcome = session.perform(edit pager, step)
+      io.write_stdout("{wording.outcome(outcome)}\n") catch e {
+        fail OutputLost { line: step.line, error: e }
+      }
     }
   }
 }

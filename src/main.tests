@@ -1,6 +1,7 @@
 // These tests run the real main on a simulated machine.
 import server/scenarios {
-  CommandResult, check_all_or_nothing, check_concurrent, read_file_bytes, run_command, write_file,
+  CommandResult, check_all_or_nothing, check_concurrent, read_file_bytes, run_command,
+  start_command, write_file,
 }
 
 // Runs a command that has to work, and returns what it printed.
@@ -116,6 +117,18 @@ test "a script with a mistake changes nothing, and a refused commit stops one" w
     expect run_command("d run -", input: "begin\n{many}commit").stderr
       .contains("the journal holds 5")
     expect output_of("d list") == "B Zork\n"
+  })
+}
+
+test "a script whose reader has gone says where it stopped" with scenarios {
+  with_disk(() => {
+    command = start_command("d run -")
+    command.close_output()
+    command.type_text("# Two more.\nput C Myst\nput D Doom\n")
+    command.close_input()
+    expect command.wait_for_exit(10s) == 2
+    expect command.stderr().starts_with("floppy: stopped after the step on line 2: ")
+    expect output_of("d list") == "A Elite\nB Zork\nC Myst\n"
   })
 }
 

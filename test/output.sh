@@ -20,6 +20,7 @@ echo "killed: $logged commits logged, and $made made"
 # It stops at the first commit that it can't report.
 "$PROGRAM" unheard.img format > /dev/null
 status=0
-"$PROGRAM" unheard.img run script > /dev/full || status=$?
-[ "$status" != 0 ]
+"$PROGRAM" unheard.img run script > /dev/full 2> errors || status=$?
+[ "$status" = 2 ]
+grep -q '^floppy: stopped after the step on line 1: ' errors
 [ "$("$PROGRAM" unheard.img list)" = "D1 disk 1" ]
