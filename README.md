@@ -89,9 +89,10 @@ commit ever succeeds, or what a crash leaves for the next run. That's only teste
   page's number, and is no newer than the chain. If any spare is unreadable, recovery first checks
   that no readable home is newer than the chain.
 - **A commit** writes one entry for each of its pages, with a serial past all that recovery found,
-  and a link to the record before. It only returns after a sync has followed its last write. The
-  pager never passes over a write or a sync that failed, and a script stops there. A script writes
-  its output after each step, before it starts the next.
+  and a link to the record before. It only returns after a sync has followed its last write.
+- **Failures.** The pager never passes over a write or a sync that failed, even as it opens, and
+  nothing hides a failed sync by trying again. A `put`, `remove` or `sweep` fails if its commit or
+  sweep does. A script stops there too, and writes output after each step before it starts the next.
 - **Opening.** A pager that was opened to read never writes. One that's opened to write first saves
   the last record's sectors again, and then writes over each unreadable spare, with a sync after
   each of those two steps. It checks each time that what it saved is what recovery read, and

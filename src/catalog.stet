@@ -38,6 +38,7 @@ pub fn list(edit pager: Pager) -> List<Item> {
 pub fn apply(edit pager: Pager, changes: [Change]) -> Receipt? {
   proved require pager.access is :read_write
   claim Pager.commit.calls.size <= 1
+  claim if succeeds { Pager.commit never failed }
 
   var draft = Draft {}
   for change in changes {

@@ -68,6 +68,9 @@ pub Image is Medium {
   fn sync(self) {
     claim if succeeds { Disk.sync returned :done }
 
+    // A sync that fails may drop its writes, and then a second try would succeed without them.
+    claim Disk.sync.calls.size <= 1
+
     if Disk.sync(@file.handle, false) is :failed(reason) { fail @file.error(reason) }
   }
 

@@ -37,6 +37,15 @@ test "a refresh leaves every byte of the image as it was" (seed: u32) {
   }
 }
 
+test "a sync that fails is reported, though a second try would succeed" {
+  create("d", small_shape, blank_disk().sectors)
+  with Medium = open("d", :read_write) {
+    Medium.write(2, [7; 512])
+    Disk.sync.answer_next(:failed(:full))
+    expect Medium.sync() fails io.Error { reason: :full, .. }
+  }
+}
+
 test "a file that's been cut short is refused" {
   create("d", small_shape, blank_disk().sectors)
   size = each(0, 100, 512, 25 * 512 - 1)

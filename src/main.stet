@@ -125,6 +125,8 @@ fn format(path: Path, options: Format) {
 }
 
 fn change(path: Path, wanted: Change) {
+  claim if succeeds { catalog.apply returned _ and catalog.apply never failed }
+
   disk = image.open(path, :read_write)
   var pager = disk.open_pager()
   with Medium = disk {
@@ -152,6 +154,8 @@ fn list(path: Path) {
 }
 
 fn sweep(path: Path) {
+  claim if succeeds { Pager.sweep returned _ and Pager.sweep never failed }
+
   disk = image.open(path, :read_write)
   var pager = disk.open_pager()
   with Medium = disk { Console.print(wording.sweep(pager.sweep())) }
@@ -171,6 +175,7 @@ fn read_script(file: cli.FileOrDash) -> List<Step> {
 fn run_script(path: Path, steps: [Step], options: Run) {
   // After a failure, the pager may not know what's on the disk.
   claim before session.perform(_, _) { session.perform never failed }
+  claim if succeeds { session.perform never failed }
 
   // No step starts until what the last one did has left the program, so the output shows how far a
   // script got.

@@ -101,6 +101,11 @@ pub fn Pager.open(layout: Layout, access: Access = :read_write) -> Pager {
     }
   }
 
+  // As in the methods, a failure is never passed over, even by trying again.
+  claim if succeeds {
+    Pager.wipe never failed and Medium.refresh never failed and Medium.sync never failed
+  }
+
   // Opening to read changes nothing.
   claim if succeeds { result.access == access }
   claim if access is :read_only { Pager.write never called and Medium.refresh never called }
@@ -149,6 +154,8 @@ fn save_again(layout: Layout, found: Mount) {
   claim if succeeds {
     after Medium.refresh(_) returned _ { Medium.sync returned _ }
   }
+
+  claim if succeeds { Medium.refresh never failed and Medium.sync never failed }
 
   for address in found.chain[0].addresses {
     saved = Medium.refresh(layout.shape.position(address))

@@ -21,7 +21,7 @@ pub PowerCut is Medium {
 
   // The pager's claims only say that it calls these, so each has to reach the disk underneath.
   fn sync(self) {
-    claim if succeeds { Medium.sync returned _ }
+    claim if succeeds { Medium.sync returned _ and Medium.sync never failed }
 
     Medium.sync()
   }
