@@ -21,16 +21,29 @@ import ./session { Stopped }
 import ./spares { Spares }
 import ./wording
 
-// These make the pager's claims cover every sector that's changed, and every spare that's freed. A
-// refresh also writes a sector, but Image.refresh claims that it's with the bytes that were there.
-claim never uses files except [files.read, image.create, image.open, Image.write, Image.sync]
+// These make the pager's claims cover every sector that's changed, and every spare that's held or
+// freed. A refresh also writes a sector, but Image.refresh claims that it's with the bytes that
+// were there.
+claim never uses files except [
+  files.read,
+  image.create,
+  io.open_to_write,
+  io.File.lock,
+  io.File.write_at,
+  Disk.sync,
+]
+
+claim never uses io.File.write_at except [image.create, Image.write]
 claim never uses Medium.write except [Pager.write, Medium.refresh]
 claim never uses Medium.refresh except [pager.save_again]
+claim never uses Spares.new except [mount.recover]
+claim never uses Spares.hold except [Pager.write_spare]
 claim never uses Spares.release_all_but except [Pager.write_checkpoint]
 
 // The head and the clock move for each read and write, and otherwise only time passes, while idle.
 // A plan moves its own copy of the drive.
 claim never uses Medium.read except [mount.read, Medium.refresh]
+claim never uses Drive.new except [mount.recover]
 claim never uses Drive.pass_over except [mount.read, Pager.write, Drive.plan_pass]
 claim never uses Drive.rest_until except [Pager.idle]
 

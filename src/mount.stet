@@ -41,9 +41,12 @@ pub type Mount {
   claim is_chain(@chain, @newest)
   claim every record in @chain { record.matches(@scan) }
 
-  // The spares that it's in start out held, and none of them is taken for unreadable.
+  // The spares that it's in start out held, and no others. None of them is taken for unreadable.
   claim every record in @chain {
     every address in record.addresses { @spares.held.has(address) }
+  }
+  claim every address in @spares.held {
+    any record in @chain { record.addresses.has(address) }
   }
   claim every address in @unreadable { @spares.free.has(address) }
 
