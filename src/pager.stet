@@ -224,8 +224,13 @@ pub fn Pager.plan_reads(self) -> List<PageNumber> {
 }
 
 fn Pager.in_pass_order(self, numbers: [PageNumber]) -> List<PageNumber> {
+  claim every number in numbers { result.has(number) }
+
   by_home = Map.of(numbers, number => (@layout.homes[number], number))
-  @drive.plan_pass(by_home.keys()).map(home => by_home[home])
+  prove every number in numbers { by_home.get(@layout.homes[number]) == number }
+  plan = @drive.plan_pass(by_home.keys())
+  prove every number in numbers { plan.has(@layout.homes[number]) }
+  plan.map(home => by_home[home])
 }
 
 // Changes all of these pages or none of them. When it returns, the change is durable.
@@ -302,15 +307,25 @@ pub fn Pager.sweep(edit self, deadline: Micros? = none) -> Sweep {
   proved require @access is :read_write
   claim if succeeds and deadline is some(time) { @drive.now <= max(time, old @drive.now) }
 
+  // Given all the time that it needs, it empties the journal of all but a checkpoint.
+  claim if succeeds and deadline is none { @away.is_empty() and @spares.held.size <= 1 }
+
   began = @drive.now
   waiting = @away.size
-  for number in @in_pass_order(@away.keys()) {
+  plan = @in_pass_order(@away.keys())
+  for at, number in plan {
+    invariant every left, _ in @away { plan[at..].has(left) }
     invariant if deadline is some(time) { @drive.now <= max(time, began) }
 
     if not @has_time_for(@layout.homes[number], deadline) { break }
     @carry_home(number)
   }
 
+  prove if deadline is none {
+    every number: PageNumber { not @away.has(number) }
+  }
+
+  prove if deadline is none { @away.is_empty() }
   var checkpoint: Address? = none
   has_commits = @spares.held.size > 1
   if has_commits and @away.is_empty() and @has_time_for(@spares.soonest(@drive), deadline) {
@@ -333,6 +348,7 @@ fn Pager.has_time_for(self, address: Address, deadline: Micros?) -> Bool {
 // This needs no sync, and may even be torn, since the journal keeps its copy until the checkpoint.
 fn Pager.carry_home(edit self, number: PageNumber) {
   proved require @access is :read_write
+  claim if succeeds { not @away.has(number) }
 
   @write(@layout.homes[number], :home(@away[number]))
   _ = @away.swap_remove(number)
