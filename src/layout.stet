@@ -72,7 +72,7 @@ pub type Layout {
   pub readonly shape: Shape,
   pub readonly spares: List<Address>,
   pub readonly homes: List<Address>,
-}
+} where spares.size == shape.spare_count()
   // Carrying a page home can't overwrite the journal.
   claim every home in @homes { not @spares.has(home) }
 
@@ -80,6 +80,7 @@ pub type Layout {
   claim every i in 0..@homes.size {
     every j in 0..i { @homes[i] != @homes[j] }
   }
+  claim @spares.all_distinct(spare => spare)
   claim every address in @spares + @homes { @shape.has(address) }
 
 pub fn Layout.new(shape: Shape, placement: Placement) -> Layout {

@@ -49,6 +49,7 @@ pub type Mount {
     any record in @chain { record.addresses.has(address) }
   }
   claim every address in @unreadable { @spares.free.has(address) }
+  claim @spares.free.size > 0
 
   // The pages that are away are the chain's, each in its newest version.
   claim are_pages_of(@away, @chain)

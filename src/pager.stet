@@ -55,6 +55,11 @@ pub type Pager {
     if succeeds { Medium.write never failed and Medium.sync never failed }
   }
 
+  // A spare is always left for the next checkpoint, or the journal could never be emptied.
+  claim every method except [write_spare] {
+    if succeeds and old @spares.free.size > 0 { @spares.free.size > 0 }
+  }
+
   // Only a checkpoint frees a spare.
   claim every method {
     Spares.release_all_but called or every address in old @spares.held { @spares.held.has(address) }
@@ -100,6 +105,8 @@ pub fn Pager.open(layout: Layout, access: Access = :read_write) -> Pager {
         and result.last_serial == found.newest.serial
     }
   }
+
+  claim if succeeds { result.spares.free.size > 0 }
 
   // As in the methods, a failure is never passed over, even by trying again.
   claim if succeeds {
@@ -273,6 +280,12 @@ pub fn Pager.commit(edit self, pages: Map<PageNumber, Page>) -> Receipt {
   serial = @take_serial()
   var addresses = List<Address>()
   for number, page in pages {
+    invariant @spares.free.size > pages.size - addresses.size
+    invariant every done, written in pages {
+      _rest.has(done)
+        or has_entry(@spares, Version { number: done, serial, page: written }, pages.size)
+    }
+
     version = Version { number, serial, page }
     addresses.push(@write_spare(:entry(Entry {
       version,
@@ -315,6 +328,10 @@ pub fn Pager.sweep(edit self, deadline: Micros? = none) -> Sweep {
   plan = @in_pass_order(@away.keys())
   for at, number in plan {
     invariant every left, _ in @away { plan[at..].has(left) }
+    invariant every page, version in old @away {
+      @away.get(page) == version or went_home(old @layout, version)
+    }
+
     invariant if deadline is some(time) { @drive.now <= max(time, began) }
 
     if not @has_time_for(@layout.homes[number], deadline) { break }
@@ -388,6 +405,7 @@ fn Pager.write_spare(edit self, contents: Contents) -> Address {
   claim if succeeds { Pager.write(address: result, contents: contents) returned _ }
   claim if succeeds { is_soonest_free(old @spares, old @drive, result) }
   claim if succeeds { @spares.held == old @spares.held + [result] }
+  claim @spares.free.size >= old @spares.free.size - 1
   claim before Pager.write(_, address, _) { is_soonest_free(old @spares, old @drive, address) }
   claim if succeeds { has_passed_over(old @drive, @drive, result) }
 

@@ -10,7 +10,12 @@ pub type Spares {
     @free.has(address) == (@all.has(address) and not @held.has(address))
   }
 
+  // Holding one spare costs no more than one.
+  claim @all.all_distinct(spare => spare) and @free.all_distinct(spare => spare)
+  claim if @held.size <= 1 { @free.size >= @all.size - @held.size }
+
 pub fn Spares.new(all: [Address], held: [Address]) -> Spares {
+  proved require all.all_distinct(spare => spare)
   claim result.all == all and result.held == held
 
   held_set = Set.of(held)
@@ -30,6 +35,7 @@ pub fn Spares.soonest(self, drive: Drive) -> Address {
 
 pub fn Spares.hold(edit self, address: Address) {
   claim @all == old @all and @held == old @held + [address]
+  claim @free.size >= old @free.size - 1
 
   @free.retain(other => other != address)
   @held.push(address)
