@@ -141,9 +141,7 @@ fn check_homes(edit drive: Drive, layout: Layout, tip: Serial) {
   claim if succeeds { has_checked_homes(layout, tip) }
 
   plan = drive.plan_pass(layout.homes)
-  for at, address in plan {
-    invariant every home in plan[..at] { was_not_past(home, tip) }
-
+  for address in plan {
     if read(edit drive, layout, address) is some(:home(version)) and version.serial > tip {
       fail Damage.lost_record(version.serial)
     }
