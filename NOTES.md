@@ -10,8 +10,19 @@ The spec is a short brief, so these are decisions that the owner may want to cha
 - **What if the spares run out before there's any idle time?** The commit sweeps first, and that
   counts as part of its time.
 - **What if a sector of the very last commit goes bad later?** That looks just like a power cut, so
-  the commit is dropped with no error. If one of its pages had already gone home, the disk is
-  reported as damaged instead.
+  the commit is dropped with no error, and the next writer wipes what's left of that sector. The
+  same goes for any number of commits at the end, if every sector of the later ones goes bad too.
+  If one of their pages had already gone home, the disk is reported as damaged instead. Telling the
+  two apart would take a second write for each commit.
+- **Should a home that goes back to its old contents be noticed?** It isn't: if the computer's disk
+  undoes a write that it had synced, the old page is served with no error. Noticing would take a
+  record of every page's serial in each checkpoint.
+- **Should recovery speed up again after a power cut?** A torn spare is wiped to zeros, and until
+  it's reused, which can take hundreds of commits, recovery reads every home and takes twice as long
+  on a standard disk. Marking it unused after the wipe would end that, for one more write.
+- **Should `put` take its description word for word?** It's read like any command line, so among its
+  words `--` is dropped, and `-h` or `--help` prints the help, stores nothing and exits with 0.
+  Putting `--` before the label, or using a script, avoids both.
 - **Should a damaged disk be salvaged?** There's no repair command. A hole in the journal stops every
   command, and a bad home stops those that need its page.
 
@@ -51,6 +62,7 @@ The spec is a short brief, so these are decisions that the owner may want to cha
 - A command whose write or sync fails exits with 2, and its commit may still count. Until a writer
   has opened the disk, that commit may show in `get` or `list` and then be gone. If it goes just as
   a writer is opening the disk, that command changes nothing, exits with 2 and says to try again.
-- Runs on one image take turns, apart from those that only read it.
+- Runs on one image take turns, apart from those that only read it. A script keeps its turn while
+  it waits for its output to be read.
 - The computer's own disk is trusted not to change, in a power cut, bytes that a write left the same,
   and not to put a sector that was synced back to what it held before.

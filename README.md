@@ -53,7 +53,8 @@ and `commit` are one commit, and any other change is its own. A line that starts
 comment.
 
 The exit code is 1 if a label is missing or there's no room, 2 for a bad argument, script or file, 3
-for a damaged disk, and 4 after `--cut-power-after` has cut the power.
+for a damaged disk, and 4 after `--cut-power-after` has cut the power. NOTES.md says what happens if
+a write fails or output is lost.
 
 ## How it works
 - **The drive** (src/drive.stet) counts whole microseconds. A move takes a step for each track and
