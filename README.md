@@ -80,8 +80,9 @@ commit ever succeeds, or what a crash leaves for the next run. That's only teste
   starts out held, and so is each that a commit or a checkpoint writes, and no others. They're only
   freed by a checkpoint, when no page is away, with a sync before it and after it. Every page in the
   chain or in a later commit is away until that very version has been written home, or a newer one
-  replaces it. A sweep with no time limit carries every page home, and leaves at most one spare held.
-  Opening the disk, and each commit or sweep that succeeds, leaves one free for the next checkpoint.
+  replaces it. A sweep with no time limit carries every page home, and leaves at most one spare
+  held. Opening the disk, and each commit or sweep that succeeds, leaves one free for the next
+  checkpoint.
 - **Recovery.** It reads every spare. If it accepts the disk, its chain is unbroken, and runs from
   the newest record (or its parent, if it was cut short) to a checkpoint. Each record there is
   whole, and is made of just the sectors with its serial. The pager starts with the newest version

@@ -366,6 +366,7 @@ fn Pager.has_time_for(self, address: Address, deadline: Micros?) -> Bool {
 fn Pager.carry_home(edit self, number: PageNumber) {
   proved require @access is :read_write
   claim if succeeds { not @away.has(number) }
+  claim if succeeds { @drive.now == (old @drive).end_of(@layout.homes[number]) }
 
   @write(@layout.homes[number], :home(@away[number]))
   _ = @away.swap_remove(number)
@@ -377,6 +378,9 @@ fn Pager.write_checkpoint(edit self) -> Address {
   proved require @away.is_empty()
   claim before Medium.write(_, _) { Medium.sync returned _ }
   claim before Spares.release_all_but(_, _) { Medium.write returned _ and is_synced() }
+  claim if succeeds {
+    @drive.now == (old @drive).end_of((old @spares).soonest(old @drive))
+  }
 
   // The spare that stays held is the checkpoint's, and the next commit links to it.
   claim if succeeds {
