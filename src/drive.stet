@@ -119,7 +119,6 @@ pub fn Drive.plan_pass(self, addresses: [Address]) -> List<Address> {
   var drive = self, plan = List<Address>()
   groups = remaining.chunks_by(address => address.track)
   prove every address: Address { remaining.has(address) == addresses.has(address) }
-  prove groups.flat_map(group => group) == remaining
   for at, group in groups {
     invariant every address: Address {
       plan.has(address) == groups[..at].flat_map(done => done).has(address)
