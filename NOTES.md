@@ -2,21 +2,11 @@
 
 ## Open questions about the spec
 The spec is a short brief, so these are decisions that the owner may want to change.
-- **Where is the fixed journal, and how is it written?** The report tries two, at the disk's edge and
-  in its middle. Each has as many sectors as the scattered one, and also takes whichever of them is
-  reachable soonest, so only the placement differs.
-- **What if idle time ends before the sweep does?** The sweep stops before a write that would run
-  over, and the next one carries what's left.
-- **What if the spares run out before there's any idle time?** The commit sweeps first, and that
-  counts as part of its time.
 - **What if a sector of the very last commit goes bad later?** That looks just like a power cut, so
   the commit is dropped with no error, and the next writer wipes what's left of that sector. The
   same goes for any number of commits at the end, if every sector of the later ones goes bad too.
   If one of their pages had already gone home, the disk is reported as damaged instead. Telling the
   two apart would take a second write for each commit.
-- **Should a home that goes back to its old contents be noticed?** It isn't: if the computer's disk
-  undoes a write that it had synced, the old page is served with no error. Noticing would take a
-  record of every page's serial in each checkpoint.
 - **Should recovery speed up again after a power cut?** A torn spare is wiped to zeros, and until
   it's reused, which can take hundreds of commits, recovery reads every home and takes twice as long
   on a standard disk. Marking it unused after the wipe would end that, for one more write.
@@ -42,6 +32,9 @@ The spec is a short brief, so these are decisions that the owner may want to cha
 - Only pages that are away are kept in memory. Reading any other moves the head.
 - If two spares are equally soon, the one on the lower track is taken.
 - A sweep starts at whichever end of its tracks is nearer the head.
+- If idle time ends first, the sweep stops before a write that would run over, and the next one
+  carries what's left.
+- If the spares run out, the commit sweeps first, and that counts as part of its time.
 - Checkpoints take serials too, so the numbers of commits have gaps.
 - One commit can change as many pages as there are spares, less two.
 - A disk has at most 255 tracks of 64 sectors, and at least 5 spares.
@@ -55,6 +48,9 @@ The spec is a short brief, so these are decisions that the owner may want to cha
   missing from its output. If it can't write, it stops, names the step and exits with 2. The other
   commands finish their work first, and exit with 101, or with 141 for a closed pipe.
 - A script's idle time can add up to 10^15 ms, so that the drive's clock can't overflow.
+- A report tries two fixed journals, at the disk's edge and in its middle. Each has as many sectors
+  as the scattered one, and also takes whichever of them is reachable soonest, so only the placement
+  differs.
 - A report starts each of its disks with every page home.
 - If any spare is unreadable, recovery reads every home too, and so is slower until it's reused.
   Each command that may write also fills such a spare with zeros first. That takes simulated time,
@@ -65,4 +61,5 @@ The spec is a short brief, so these are decisions that the owner may want to cha
 - Runs on one image take turns, apart from those that only read it. A script keeps its turn while
   it waits for its output to be read.
 - The computer's own disk is trusted not to change, in a power cut, bytes that a write left the same,
-  and not to put a sector that was synced back to what it held before.
+  and not to put a sector that was synced back to what it held before. If it does that to a home,
+  the old page is served with no error.
