@@ -62,6 +62,29 @@ test "each kind of failure has its message and exit code" with scenarios {
   })
 }
 
+test "put keeps words that look like options" with scenarios {
+  description = each("Doom -- shareware", "Type setup -h", "Use pkunzip -d", "--help", "--")
+  with_disk(() => {
+    expect output_of("d put C {description}").starts_with("commit 3:")
+    expect output_of("d get C") == "C {description}\n"
+  })
+}
+
+test "up to its label, put is read like any other command" with scenarios {
+  with_disk(() => {
+    for arguments in ["d put --help", "d put -h C Myst"] {
+      expect output_of(arguments).starts_with("usage: floppy IMAGE put LABEL DESCRIPTION...\n")
+    }
+
+    expect run_command("d put -A text") == failure(2, "unknown option -A (see --help)")
+    expect run_command("d put C")
+      == failure(2, "too few arguments for LABEL DESCRIPTION...: expected at least 2 (see --help)")
+    _ = output_of("d put -- -A text")
+    _ = output_of("d put -3 text")
+    expect output_of("d list") == "-3 text\n-A text\nA Elite\nB Zork\n"
+  })
+}
+
 table Concurrent | arguments: Str {
   add            | "d put C Myst"
   replace        | "d put A Frontier"
