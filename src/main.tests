@@ -1,4 +1,5 @@
 // These tests run the real main on a simulated machine.
+import shlex
 import server/scenarios {
   CommandResult, check_all_or_nothing, check_concurrent, read_file_bytes, run_command,
   start_command, write_file,
@@ -67,6 +68,37 @@ test "put keeps words that look like options" with scenarios {
   with_disk(() => {
     expect output_of("d put C {description}").starts_with("commit 3:")
     expect output_of("d get C") == "C {description}\n"
+  })
+}
+
+type Word = end_of_options | short_help | long_help | short(Text) | long(Text) | plain(Text)
+
+fn Word.typed(self) -> Text {
+  match self {
+    :end_of_options => "--"
+    :short_help => "-h"
+    :long_help => "--help"
+    :short(name) => "-{name}"
+    :long(name) => "--{name}"
+    :plain(text) => text
+  }
+}
+
+test "put stores exactly the words after its label, if a description can hold them" (
+  words: List<Word>,
+) with scenarios {
+  // No command line can hold a NUL.
+  typed = words.map(word => word.typed().replace("\0", ""))
+  description = typed.join(" ")
+  is_valid = not description.is_blank()
+    and description.chars.all(c => not c.is_unsafe_to_print())
+    and description.size <= 475
+
+  with_disk(() => {
+    exit_code = run_command("d put {each("C", "-- C")} {shlex.join(typed)}").exit_code
+    expect exit_code == if is_valid { 0 } else { 2 }
+    expect output_of("d list")
+      == "A Elite\nB Zork\n{if is_valid { "C {description}\n" } else { "" }}"
   })
 }
 
