@@ -10,9 +10,6 @@ The spec is a short brief, so these are decisions that the owner may want to cha
 - **Should recovery speed up again after a power cut?** A torn spare is wiped to zeros, and until
   it's reused, which can take hundreds of commits, recovery reads every home and takes twice as long
   on a standard disk. Marking it unused after the wipe would end that, for one more write.
-- **Should `put` take its description word for word?** It's read like any command line, so among its
-  words `--` is dropped, and `-h` or `--help` prints the help, stores nothing and exits with 0.
-  Putting `--` before the label, or using a script, avoids both.
 - **Should a damaged disk be salvaged?** There's no repair command. A hole in the journal stops every
   command, and a bad home stops those that need its page.
 
@@ -25,6 +22,7 @@ The spec is a short brief, so these are decisions that the owner may want to cha
 6. A damaged sector is never passed off as part of the catalog.
 7. Nothing is written until the last record is safely on the disk, and saving it again changes none
    of its bytes.
+8. A `put` that has a label and exits with 0 has stored exactly the words that it was given.
 
 ## Other rules
 - Every command starts by recovering, with the head on track 0 at time 0. No simulated time passes

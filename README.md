@@ -48,6 +48,9 @@ Each is written `floppy IMAGE COMMAND`. A place on the disk is printed as `track
 | `run SCRIPT` | Carries out a script, or standard input for `-` |
 | `report SCRIPT` | Times a script on copies of the catalog, and leaves the image alone |
 
+Every word after `put`'s label is part of the description, even `--` or `-h`, and they're joined by
+single spaces. For a label that looks like an option, write `put -- -A text`.
+
 A script has a line for each `put`, `remove`, `get` or `idle MILLISECONDS`. Changes between `begin`
 and `commit` are one commit, and any other change is its own. A line that starts with `#` is a
 comment.
@@ -117,6 +120,7 @@ commit ever succeeds, or what a crash leaves for the next run. That's only teste
 - That one damaged sector is reported or does no harm, unless it's in the last commit (NOTES.md).
 - That the head and the clock are right through a whole run, and how ties are broken. A slow model
   with its own head and clock follows the pager on many shapes of disk, with each kind of journal.
+- That `put` stores exactly the words that it's given.
 - The catalog, scripts, formatting a disk, the order of a sweep, and the report.
 
 ## What's checked as it runs

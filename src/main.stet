@@ -48,18 +48,22 @@ claim never uses Drive.pass_over except [mount.read, Pager.write, Drive.plan_pas
 claim never uses Drive.rest_until except [Pager.idle]
 
 // Keeps a catalog of disks on a simulated floppy, which commits wherever its head is.
-data Options { image: cli.File, command: Command }
+data Usage { image: Text, command: CommandOf<Text, Words, Text> }
 
-type Command =
+// The same command line, with its files, and with the words after put's label as they were typed.
+data Options { image: cli.File, command: Command }
+type Command = CommandOf<cli.AnyText, cli.Rest, cli.FileOrDash>
+
+type CommandOf<Label, Description, Script> =
   | format(Format)  // make a new image, with an empty catalog
-  | put(label: Text, description: Words)  // add a disk, or change its description
+  | put(label: Label, description: Description)  // add a disk, or change its description
   | remove(label: Text)  // take a disk out of the catalog
   | get(label: Text)  // print one disk
   | list  // print every disk, in order of label
   | sweep  // carry the journal's pages home, and free its spares
   | inspect  // show the commits that recovery finds, and a map of the disk
-  | run(script: cli.FileOrDash, Run)  // carry out a script, and print where each commit went
-  | report(script: cli.FileOrDash)  // time a script against fixed journals, changing nothing
+  | run(script: Script, Run)  // carry out a script, and print where each commit went
+  | report(script: Script)  // time a script against fixed journals, changing nothing
 
 type Words = List<Text> where it.size > 0
 
@@ -79,6 +83,7 @@ data Run {
   cut_power_after: Size?,  // write N sectors, and lose power in the middle of the next
 }
 
+Usage is cli.Cli { image as "IMAGE", command as "COMMAND" }
 Options is cli.Cli { image as "IMAGE", command as "COMMAND" }
 
 // The script's step on this line was done, and no later one.
@@ -90,7 +95,7 @@ const exit_damaged: u8 = 3
 const exit_power_lost: u8 = 4
 
 fn main() -> u8 {
-  options = cli.read<Options>("floppy") catch e { return cli.report(e) }
+  options = read_options() catch e { return cli.report(e) }
   run(options.image.path(), options.command) catch e {
     return match e {
       Refusal(refusal) => io.report(exit_refused, "floppy: {refusal}")
@@ -111,10 +116,21 @@ fn main() -> u8 {
   0
 }
 
+// Before a `cli.Rest`, a Text refuses a label such as -3, and an AnyText takes a mistyped option
+// for one. A Rest is also optional. So the help and the checks come from Usage.
+fn read_options() -> Options {
+  var args = Env.args().map(arg => "{arg}")
+
+  // The options end at put's label. If its first word is an option, nothing after that matters.
+  if args is [_, "put", first, ..] and first != "--" { args.insert(3, "--") }
+  _ = cli.parse<Usage>("floppy", args)
+  cli.read<Options>("floppy")
+}
+
 fn run(path: Path, command: Command) {
   match command {
     :format(options) => format(path, options)
-    :put(label, words) => change(path, :put(Item(label, words.join(" "))))
+    :put(label, words) => change(path, :put(Item(label.text(), words.texts().join(" "))))
     :remove(label) => change(path, :remove(label))
     :get(label) => get(path, label)
     :list => list(path)
