@@ -159,6 +159,15 @@ test "a script commits, looks up and idles" with scenarios {
   })
 }
 
+test "a script may start with a byte order mark" with scenarios {
+  (command, source) = (each("run", "report"), each("s", "-"))
+  with_disk(() => {
+    script = "\u{feff}put C Myst\r\n"
+    write_file("s", script)
+    expect output_of("d {command} {source}", input: script).contains("commit")
+  })
+}
+
 test "a script with a mistake changes nothing, and a refused commit stops one" with scenarios {
   with_disk(() => {
     expect run_command("d run -", input: "remove A\nidle soon")
