@@ -37,3 +37,30 @@ test mistake_in {
   "commit"                        => "1: this commit has no begin"
   "begin\nput A x"                => "1: this begin has no commit"
 }
+
+const mark = "\u{feff}"
+
+table Line | text: Str {
+  blank    | ""
+  comment  | "# A note"
+  put      | "put A Elite"
+  indented | "  get A"
+  begin    | "begin"
+  commit   | "commit"
+  idle     | "idle 5"
+  mistake  | "fetch A"
+}
+
+test "a script means the same however an editor saves it" (lines: List<Line>) {
+  texts = lines.map(line => copy line.text)
+  plain = texts.join("\n")
+  saved = "{each("", mark)}{texts.join(each("\n", "\r\n"))}"
+  expect mistake_in(saved) == mistake_in(plain)
+  if mistake_in(plain) == "none" { expect parse(saved) == parse(plain) }
+}
+
+test "a byte order mark anywhere else is a character like any other" {
+  expect mistake_in(each("{mark}{mark}get A", " {mark}get A")).starts_with("1: expected put")
+  expect mistake_in("\n{mark}get A").starts_with("2: expected put")
+  expect parse("get {mark}A") == [Step { line: 1, action: :get("{mark}A") }]
+}
