@@ -6,6 +6,9 @@ import ./drive { Micros }
 // The drive's clock counts microseconds in an Int. This is about 30,000 years, and leaves it room.
 const max_total_idle_ms = 1_000_000_000_000_000
 
+// Some editors put one at the start of a file.
+const byte_order_mark = "\u{feff}"
+
 pub type Action = commit(List<Change>) | get(label: Text) | idle(Micros)
 
 pub data Step { line: Int, action: Action }
@@ -25,7 +28,7 @@ table Problem   | message: LogLine {
 // Reads the whole script before any of it runs, so that a mistake in it changes nothing.
 pub fn parse(script: [u8]) -> List<Step> {
   var parser = Parser {}
-  for index, text in script.lines() {
+  for index, text in (script.strip_prefix(byte_order_mark) else script).lines() {
     line = index + 1
     parser.add(line, text) catch e {
       fail BadLine {
