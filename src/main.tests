@@ -16,7 +16,23 @@ fn failure(exit_code: Int, message: Str) -> CommandResult {
   CommandResult { exit_code, stderr: "floppy: {message}\n" }
 }
 
+const warning = "floppy: 1 spare can't be read, so the latest changes may be missing\n"
+
+// The same, for a disk with one unreadable spare.
+fn warned_output_of(arguments: Str) -> Text {
+  outcome = run_command(arguments)
+  expect outcome == CommandResult { stdout: outcome.stdout, stderr: warning }
+  outcome.stdout
+}
+
 fn image_bytes() -> List<u8> { read_file_bytes("d") else panic("no image") }
+
+// Damages the sector that has this text.
+fn damage(text: Str) {
+  var bytes = image_bytes()
+  bytes[bytes.find_bytes(text) else panic("no such sector")] ^= 1
+  write_file("d", bytes)
+}
 
 // Runs a scene with a small disk, d, that has two items in its journal and four free spares.
 fn with_disk(scene: fn()) {
@@ -55,9 +71,7 @@ test "each kind of failure has its message and exit code" with scenarios {
     write_file("e", "notes")
     expect run_command("e put A x") == failure(2, "the file isn't a whole floppy image")
 
-    var bytes = image_bytes()
-    bytes[bytes.find_bytes("A Elite") else panic("no entry")] = 'a'
-    write_file("d", bytes)
+    damage("A Elite")
     expect run_command("d list")
       == failure(3, "the disk is damaged: the journal's record 1 can't be read")
   })
@@ -233,6 +247,13 @@ test "a torn entry can't come back, and undo the commit that took its serial" wi
     bytes[torn_at + 256..torn_at + 512].fill(0)
     write_file("d", bytes)
     expect output_of("d list") == "A Elite\nB Myst\n"
+  })
+}
+
+test "a last commit that goes bad is dropped with a warning" with scenarios {
+  with_disk(() => {
+    damage("B Zork")
+    expect warned_output_of("d list") == "A Elite\n"
   })
 }
 
