@@ -2,7 +2,7 @@
 import shlex
 import server/scenarios {
   CommandResult, check_all_or_nothing, check_concurrent, read_file_bytes, run_command,
-  start_command, write_file,
+  set_disk_fault, start_command, write_file,
 }
 
 // Runs a command that has to work, and returns what it printed.
@@ -254,6 +254,60 @@ test "a last commit that goes bad is dropped with a warning" with scenarios {
   with_disk(() => {
     damage("B Zork")
     expect warned_output_of("d list") == "A Elite\n"
+  })
+}
+
+table Opening | arguments: Str  | exit_code: Int = 0 {
+  put         | "d put C Myst"  | _
+  put_same    | "d put A Elite" | _
+  remove      | "d remove A"    | _
+  remove_none | "d remove Z"    | 1
+  get         | "d get A"       | _
+  get_none    | "d get Z"       | 1
+  list        | "d list"        | _
+  sweep       | "d sweep"       | _
+  inspect     | "d inspect"     | _
+  run         | "d run -"       | _
+  report      | "d report -"    | _
+}
+
+// Damages this many of the free spares of `with_disk`, which are on its last four tracks.
+fn damage_free_spares(count: Int) {
+  var bytes = image_bytes()
+  for track in 3..3 + count { bytes[(1 + track * 4 + track % 4) * 512 + 100] ^= 1 }
+  write_file("d", bytes)
+}
+
+test "every command warns once of the spares that it can't read" with scenarios {
+  command = each(Opening.all)
+  (count, spares) = each((1, "1 spare"), (2, "2 spares"), (4, "4 spares"))
+  with_disk(() => {
+    damage_free_spares(count)
+    outcome = run_command(command.arguments)
+    expect outcome.exit_code == command.exit_code
+    expect outcome.stderr
+      == "floppy: {spares} can't be read, so the latest changes may be missing\n"
+        + if command.exit_code == 1 { "floppy: \"Z\" isn't in the catalog\n" } else { "" }
+  })
+}
+
+test "the warning comes before a command's first write" with scenarios {
+  with_disk(() => {
+    damage("B Zork")
+    set_disk_fault(:error)
+    outcome = run_command("d put C Myst")
+    expect outcome.exit_code == 2 and outcome.stderr.starts_with(warning)
+  })
+}
+
+test "a disk that recovery refuses gets no warning, and is left untouched" with scenarios {
+  command = each(Opening.all)
+  with_disk(() => {
+    damage("A Elite")
+    before = image_bytes()
+    expect run_command(command.arguments)
+      == failure(3, "the disk is damaged: the journal's record 1 can't be read")
+    expect image_bytes() == before
   })
 }
 

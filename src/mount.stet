@@ -76,6 +76,11 @@ pub fn recover(layout: Layout) -> Mount {
     has_checked_homes(layout, result.chain[0].serial)
   }
 
+  // An unreadable spare may have held the last commit, so no caller gets to go on without it until
+  // the user has been warned. Nothing else is ever logged.
+  claim if succeeds { Log.line.calls.size == min(result.unreadable.size, 1) }
+  claim if fails { Log.line never called }
+
   var drive = Drive(layout.shape.timing)
   scan = scan_spares(edit drive, layout)
   unreadable = layout.spares.filter(address => not scan.has(address))
