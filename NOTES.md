@@ -2,11 +2,6 @@
 
 ## Open questions about the spec
 The spec is a short brief, so these are decisions that the owner may want to change.
-- **What if a sector of the very last commit goes bad later?** That looks just like a power cut, so
-  the commit is dropped with no error, and the next writer wipes what's left of that sector. The
-  same goes for any number of commits at the end, if every sector of the later ones goes bad too.
-  If one of their pages had already gone home, the disk is reported as damaged instead. Telling the
-  two apart would take a second write for each commit.
 - **Should recovery speed up again after a power cut?** A torn spare is wiped to zeros, and until
   it's reused, which can take hundreds of commits, recovery reads every home and takes twice as long
   on a standard disk. Marking it unused after the wipe would end that, for one more write.
@@ -23,6 +18,7 @@ The spec is a short brief, so these are decisions that the owner may want to cha
 7. Nothing is written until the last record is safely on the disk, and saving it again changes none
    of its bytes.
 8. A `put` that has a label and exits with 0 has stored exactly the words that it was given.
+9. A commit that's dropped for an unreadable spare is never dropped without the warning.
 
 ## Other rules
 - Every command starts by recovering, with the head on track 0 at time 0. No simulated time passes
@@ -50,6 +46,8 @@ The spec is a short brief, so these are decisions that the owner may want to cha
   as the scattered one, and also takes whichever of them is reachable soonest, so only the placement
   differs.
 - A report starts each of its disks with every page home.
+- The warning about unreadable spares comes as soon as recovery accepts the disk. It counts them
+  all, even those that held nothing. If it can't be written, the command goes on as if it had been.
 - If any spare is unreadable, recovery reads every home too, and so is slower until it's reused.
   Each command that may write also fills such a spare with zeros first. That takes simulated time,
   and doesn't count toward `--cut-power-after`.

@@ -59,6 +59,15 @@ The exit code is 1 if a label is missing or there's no room, 2 for a bad argumen
 for a damaged disk, and 4 after `--cut-power-after` has cut the power. NOTES.md says what happens if
 a write fails or output is lost.
 
+## If the last commit goes bad
+A bad sector in the last commit looks just like a power cut, so recovery drops that commit, even
+though it was reported. The same goes for any number of commits at the end, if every sector of the
+later ones goes bad too. If one of their pages has already gone home, the disk is reported as
+damaged instead. Each command that accepts a disk with unreadable spares says so on standard error,
+before it changes anything:
+
+    floppy: 1 spare can't be read, so the latest changes may be missing
+
 ## How it works
 - **The drive** (src/drive.stet) counts whole microseconds. A move takes a step for each track and
   one settling time, and then the head waits for its sector to come around.
@@ -90,6 +99,8 @@ commit ever succeeds, or what a crash leaves for the next run. That's only teste
   the newest record (or its parent, if it was cut short) to a checkpoint. Each record there is
   whole, and is made of just the sectors with its serial. The pager starts with the newest version
   of each page in that chain, and with no others.
+- **The warning.** If recovery accepts a disk with unreadable spares, it logs one line before it
+  returns, and otherwise it logs none. What the line says is only tested.
 - **Stale pages.** A page that's away is served in that version, and only that version is written to
   its home. Any other page is served from its own home, and only if the sector decodes, has the
   page's number, and is no newer than the chain. If any spare is unreadable, recovery first checks
@@ -117,7 +128,7 @@ commit ever succeeds, or what a crash leaves for the next run. That's only teste
   middle or ends of its sector, and what a failed sync left in memory may be dropped at any read.
   The real commands are tried with a kill, a power loss and a failing disk at their file
   operations, and two at a time.
-- That one damaged sector is reported or does no harm, unless it's in the last commit (NOTES.md).
+- That one damaged sector is reported or does no harm, unless it's in the last commit (above).
 - That the head and the clock are right through a whole run, and how ties are broken. A slow model
   with its own head and clock follows the pager on many shapes of disk, with each kind of journal.
 - That `put` stores exactly the words that it's given.

@@ -228,10 +228,15 @@ test "a power cut at any write keeps exactly the commits that were reported" wit
     expect outcome.exit_code == if writes < 14 { 4 } else { 0 }
     reported = outcome.stdout.count("wrote")
     expected = if reported == 0 { "A Elite\nB Zork\n" } else { "A {reported}\nB {reported}\n" }
-    expect output_of("d list") == expected
-    _ = output_of("d put C Myst")
-    _ = output_of("d sweep")
-    expect output_of("d list") == "{expected}C Myst\n"
+
+    // Writes 2, 3, 9 and 10 are to homes, and the rest are to spares.
+    stderr = if writes is 2 | 3 | 9 | 10 | 14 | 15 { "" } else { warning }
+    expect run_command("d list") == CommandResult { stdout: expected, stderr }
+    put = run_command("d put C Myst")
+    expect put == CommandResult { stdout: put.stdout, stderr }
+    expect run_command("d sweep").exit_code == 0
+    listed = run_command("d list")
+    expect listed.exit_code == 0 and listed.stdout == "{expected}C Myst\n"
   })
 }
 
@@ -239,14 +244,14 @@ test "a torn entry can't come back, and undo the commit that took its serial" wi
   with_disk(() => {
     expect run_command("d run - --cut-power-after 0", input: "put A Frontier").exit_code == 4
     torn_at = (image_bytes().find_bytes("A Frontier") else panic("no entry")) / 512 * 512
-    expect output_of("d put B Myst").starts_with("commit 3:")
+    expect warned_output_of("d put B Myst").starts_with("commit 3:")
     expect image_bytes().find_bytes("B Myst")?.floor_div(512) != torn_at / 512
 
     // A later write to the torn spare is torn too, and leaves only the zeros at its end.
     var bytes = image_bytes()
     bytes[torn_at + 256..torn_at + 512].fill(0)
     write_file("d", bytes)
-    expect output_of("d list") == "A Elite\nB Myst\n"
+    expect warned_output_of("d list") == "A Elite\nB Myst\n"
   })
 }
 
@@ -315,7 +320,7 @@ test "inspect shows the chain, and what a power cut left" with scenarios {
   with_disk(() => {
     script = "begin\nput A 1\nput B 1\ncommit"
     expect run_command("d run - --cut-power-after 1", input: script).exit_code == 4
-    expect output_of("d inspect") == """
+    expect warned_output_of("d inspect") == """
       recovery took 755.5 ms
       commit 3 was cut short, and doesn't count
       commit 2 at 1:1 has page 0, and links to 1

@@ -56,7 +56,7 @@ pub type Mount {
   claim every _, version in @away { version.serial <= @chain[0].serial }
 
 // Reads every spare in one pass, since nothing at a fixed place says where the journal is. It
-// writes nothing, so a power cut during recovery does no harm.
+// writes nothing to the disk, so a power cut during recovery does no harm.
 pub fn recover(layout: Layout) -> Mount {
   claim Medium.write never called
   claim if succeeds { is_scan_of(layout, result.scan) }
@@ -77,7 +77,7 @@ pub fn recover(layout: Layout) -> Mount {
   }
 
   // An unreadable spare may have held the last commit, so no caller gets to go on without it until
-  // the user has been warned. Nothing else is ever logged.
+  // the user has been warned. A disk that's refused gets no warning.
   claim if succeeds { Log.line.calls.size == min(result.unreadable.size, 1) }
   claim if fails { Log.line never called }
 
@@ -104,7 +104,15 @@ pub fn recover(layout: Layout) -> Mount {
     fail Damage.bad_record(tip)
   }
 
-  Mount { drive, chain, newest: records.newest(), unreadable, spares, away, scan }
+  found = Mount { drive, chain, newest: records.newest(), unreadable, spares, away, scan }
+  if not found.unreadable.is_empty() { warn(found.unreadable.size) }
+  found
+}
+
+// A last commit that went bad can't be told from one that a power cut tore, so both are dropped.
+fn warn(unreadable: Int) {
+  noun = if unreadable == 1 { "spare" } else { "spares" }
+  Log.line("floppy: {unreadable} {noun} can't be read, so the latest changes may be missing")
 }
 
 // Leaves out the spares that are torn or damaged.
