@@ -339,6 +339,16 @@ test "inspect shows the chain, and what a power cut left" with scenarios {
   })
 }
 
+test "a power cut only slows recovery until a writer has opened the disk" with scenarios {
+  scenarios.run(main, autostart: false, () => {
+    _ = output_of("d format")
+    expect run_command("d run - --cut-power-after 0", input: "put A Elite").exit_code == 4
+    expect warned_output_of("d inspect").starts_with("recovery took 34566.3 ms\n")
+    expect warned_output_of("d sweep") == "swept 0 pages home in 0.0 ms\n"
+    expect output_of("d inspect").starts_with("recovery took 16822.1 ms\n")
+  })
+}
+
 const evening: [u8] = embed "../examples/evening.txt"
 
 test "a report times the same commits as a run, and leaves the image alone" with scenarios {
