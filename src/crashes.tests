@@ -5,6 +5,7 @@ import ./disks { blank_disk, filled, page_of, random_shape, small_layout }
 import ./drive { Address }
 import ./layout { Layout }
 import ./medium { Medium }
+import ./mount
 import ./pager { Pager, Vanished }
 import ./recovery { Damage }
 import ./sector { Page, PageNumber, Sector, page_size, sector_size }
@@ -158,6 +159,7 @@ fn crash_repeatedly(layout: Layout, seed: u32) {
     with Medium = edit medium {
       {
         var pager = Pager.open(layout)
+        expect mount.recover(layout).unreadable == []
         run_until_failure(edit pager, edit model, seen, edit rng)
       } catch io.Error(_) {}
     }

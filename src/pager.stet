@@ -129,6 +129,13 @@ pub fn Pager.open(layout: Layout, access: Access = :read_write) -> Pager {
     }
   }
 
+  // The next recovery will be able to read them all.
+  claim if succeeds and access is :read_write {
+    any mount.recover(_) returned found {
+      every spare in found.unreadable { was_marked_unused(spare) }
+    }
+  }
+
   found = mount.recover(layout)
   if access is :read_write { save_again(layout, found) }
   var pager = Pager {
@@ -495,6 +502,12 @@ spec fn was_journaled(serial: Serial) -> Bool {
 
 spec fn was_wiped(spare: Address) -> Bool {
   any Pager.write(_, address, contents) returned _ { address == spare and contents is none }
+}
+
+spec fn was_marked_unused(spare: Address) -> Bool {
+  any Pager.write(_, address, contents) returned _ {
+    address == spare and contents is some(:unused)
+  }
 }
 
 spec fn has_saved_tip(layout: Layout) -> Bool {
