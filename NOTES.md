@@ -2,9 +2,6 @@
 
 ## Open questions about the spec
 The spec is a short brief, so these are decisions that the owner may want to change.
-- **Should recovery speed up again after a power cut?** A torn spare is wiped to zeros, and until
-  it's reused, which can take hundreds of commits, recovery reads every home and takes twice as long
-  on a standard disk. Marking it unused after the wipe would end that, for one more write.
 - **Should a damaged disk be salvaged?** There's no repair command. A hole in the journal stops every
   command, and a bad home stops those that need its page.
 
@@ -48,9 +45,13 @@ The spec is a short brief, so these are decisions that the owner may want to cha
 - A report starts each of its disks with every page home.
 - The warning about unreadable spares comes as soon as recovery accepts the disk. It counts them
   all, even those that held nothing. If it can't be written, the command goes on as if it had been.
-- If any spare is unreadable, recovery reads every home too, and so is slower until it's reused.
-  Each command that may write also fills such a spare with zeros first. That takes simulated time,
-  and doesn't count toward `--cut-power-after`.
+- If any spare is unreadable, recovery reads every home too, and so is slower.
+- `put`, `remove`, `sweep` and `run` then free the unreadable spares, straight after recovery and
+  before any work of their own. They make two passes over them, with a sync after each: one fills
+  each spare with zeros, and one marks each unused. A pass starts at whichever end of its tracks is
+  nearer the head, or the lower in a tie, and on each track takes the spares as they come around.
+  That moves the head and the clock like any other write, but it's in no time that's printed, and
+  doesn't count toward `--cut-power-after`. Syncing, and saving the last record again, take no time.
 - A command whose write or sync fails exits with 2, and its commit may still count. Until a writer
   has opened the disk, that commit may show in `get` or `list` and then be gone. If it goes just as
   a writer is opening the disk, that command changes nothing, exits with 2 and says to try again.

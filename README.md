@@ -68,6 +68,8 @@ before it changes anything:
 
     floppy: 1 spare can't be read, so the latest changes may be missing
 
+`put`, `remove`, `sweep` and `run` then make those spares free again, so the warning isn't repeated.
+
 ## How it works
 - **The drive** (src/drive.stet) counts whole microseconds. A move takes a step for each track and
   one settling time, and then the head waits for its sector to come around.
@@ -77,7 +79,8 @@ before it changes anything:
   then are the other spares free. Nothing at a fixed place says where the journal is.
 - **Recovery** (src/mount.stet, src/recovery.stet) reads every spare, and follows the links from the
   newest whole commit back to a checkpoint. Whatever isn't on that chain is stale.
-  A command that may write then wipes any torn spare, so that a later torn write can't complete it.
+  A command that may write then wipes any torn spare, so that a later torn write can't complete it,
+  and marks it unused.
 - **The catalog** (src/catalog.stet) is a hash table with a bucket in each page.
 
 ## What's proved
@@ -111,9 +114,9 @@ commit ever succeeds, or what a crash leaves for the next run. That's only teste
   nothing hides a failed sync by trying again. A `put`, `remove` or `sweep` fails if its commit or
   sweep does. A script stops there too, and writes output after each step before it starts the next.
 - **Opening.** A pager that was opened to read never writes. One that's opened to write first saves
-  the last record's sectors again, and then writes over each unreadable spare, with a sync after
-  each of those two steps. It checks each time that what it saved is what recovery read, and
-  doesn't open otherwise.
+  the last record's sectors again, then wipes each unreadable spare, and then marks those unused,
+  with a sync after each of those steps. It checks each time that the record that it saved is what
+  recovery read, and doesn't open otherwise.
 - **The image.** Saving a sector again writes just the bytes that were read from that place. Each
   write and sync that succeeds has reached the file, with or without `--cut-power-after`. No two
   pages or spares share a place in it. Creating and locking the file, and its header, are only

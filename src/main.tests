@@ -234,9 +234,8 @@ test "a power cut at any write keeps exactly the commits that were reported" wit
     expect run_command("d list") == CommandResult { stdout: expected, stderr }
     put = run_command("d put C Myst")
     expect put == CommandResult { stdout: put.stdout, stderr }
-    expect run_command("d sweep").exit_code == 0
-    listed = run_command("d list")
-    expect listed.exit_code == 0 and listed.stdout == "{expected}C Myst\n"
+    _ = output_of("d sweep")
+    expect output_of("d list") == "{expected}C Myst\n"
   })
 }
 
@@ -251,7 +250,7 @@ test "a torn entry can't come back, and undo the commit that took its serial" wi
     var bytes = image_bytes()
     bytes[torn_at + 256..torn_at + 512].fill(0)
     write_file("d", bytes)
-    expect warned_output_of("d list") == "A Elite\nB Myst\n"
+    expect output_of("d list") == "A Elite\nB Myst\n"
   })
 }
 
@@ -293,6 +292,36 @@ test "every command warns once of the spares that it can't read" with scenarios 
     expect outcome.stderr
       == "floppy: {spares} can't be read, so the latest changes may be missing\n"
         + if command.exit_code == 1 { "floppy: \"Z\" isn't in the catalog\n" } else { "" }
+  })
+}
+
+test "a writer frees every unreadable spare, and a reader changes nothing" with scenarios {
+  command = each(Opening.all)
+  with_disk(() => {
+    damage_free_spares(3)
+    before = image_bytes()
+    expect run_command(command.arguments).exit_code == command.exit_code
+    if command is :get | :get_none | :list | :inspect | :report {
+      expect image_bytes() == before
+    } else {
+      expect output_of("d inspect").count("!") == 1  // That one's in the legend.
+    }
+  })
+}
+
+test "freeing a spare doesn't count toward a power cut" with scenarios {
+  with_disk(() => {
+    damage("B Zork")
+    write_file("s", "put C Myst")
+    expect warned_output_of("d run s --cut-power-after 1").starts_with("commit 2:")
+    expect output_of("d list") == "A Elite\nC Myst\n"
+  })
+}
+
+test "whatever fails as a torn spare is freed, a put happens whole or not at all" with scenarios {
+  with_disk(() => {
+    expect run_command("d run - --cut-power-after 0", input: "put A Frontier").exit_code == 4
+    check_all_or_nothing("d put C Myst", reads: ["d list"])
   })
 }
 

@@ -110,7 +110,7 @@ pub fn Pager.open(layout: Layout, access: Access = :read_write) -> Pager {
 
   // As in the methods, a failure is never passed over, even by trying again.
   claim if succeeds {
-    Pager.wipe never failed and Medium.refresh never failed and Medium.sync never failed
+    Pager.reclaim never failed and Medium.refresh never failed and Medium.sync never failed
   }
 
   // Opening to read changes nothing.
@@ -148,7 +148,7 @@ pub fn Pager.open(layout: Layout, access: Access = :read_write) -> Pager {
     last_serial: found.newest.serial,
   }
 
-  if access is :read_write { pager.wipe(found.unreadable) }
+  if access is :read_write { pager.reclaim(found.unreadable) }
   pager
 }
 
@@ -179,23 +179,38 @@ fn save_again(layout: Layout, found: Mount) {
   Medium.sync()
 }
 
+// Makes ordinary free spares of those that can't be read.
+//
 // A torn spare may hold part of a record whose serial is about to be used again. If a later write
-// to it were torn too, and happened to supply the rest, two records would have one serial.
+// to it were torn too, and happened to supply the rest, two records would have one serial. So it's
+// wiped, and only marked unused once that's saved, since nothing wipes a spare that can be read.
 //
 // A spare that reads as wiped is wiped again, since the sync after the first time may have failed.
-fn Pager.wipe(edit self, unreadable: [Address]) {
+fn Pager.reclaim(edit self, unreadable: [Address]) {
   proved require @access is :read_write
   proved require every address in unreadable { @spares.free.has(address) }
   claim if succeeds {
-    every spare in unreadable { was_wiped(spare) }
+    every spare in unreadable { was_wiped(spare) and was_marked_unused(spare) }
+  }
+
+  claim before Pager.write(_, spare, contents) {
+    if contents is some(:unused) { was_wiped(spare) and are_wipes_synced() }
   }
 
   if unreadable.is_empty() { return }
-  plan = @drive.plan_pass(unreadable)
-  for at, address in plan {
-    invariant every spare in plan[..at] { was_wiped(spare) }
+  wipes = @drive.plan_pass(unreadable)
+  for at, address in wipes {
+    invariant every spare in wipes[..at] { was_wiped(spare) }
 
     @write(address, none)
+  }
+
+  Medium.sync()
+  marks = @drive.plan_pass(unreadable)
+  for at, address in marks {
+    invariant every spare in marks[..at] { was_marked_unused(spare) }
+
+    @write(address, :unused)
   }
 
   Medium.sync()
@@ -459,13 +474,13 @@ fn Pager.write(edit self, address: Address, contents: Contents?) {
   Medium.write(@layout.shape.position(address), bytes)
 }
 
-// A home only ever gets its page's newest version, and only a free spare is wiped.
+// A home only ever gets its page's newest version, and only a free spare is wiped or marked.
 spec fn Pager.may_write(self, address: Address, contents: Contents?) -> Bool {
   match contents {
     some(:home(version)) =>
       @away.get(version.number) == version and @layout.homes.get(version.number) == address
+    none | some(:unused) => @spares.free.has(address)
     some(other) => @is_next_in_journal(other)
-    none => @spares.free.has(address)
   }
 }
 
@@ -502,6 +517,10 @@ spec fn was_journaled(serial: Serial) -> Bool {
 
 spec fn was_wiped(spare: Address) -> Bool {
   any Pager.write(_, address, contents) returned _ { address == spare and contents is none }
+}
+
+spec fn are_wipes_synced() -> Bool {
+  after Pager.write(_, _, contents) returned _ { contents is not none or Medium.sync returned _ }
 }
 
 spec fn was_marked_unused(spare: Address) -> Bool {

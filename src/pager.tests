@@ -83,25 +83,31 @@ test "nothing is built on a commit that recovery saw, but that's gone when it's 
   }
 }
 
-test "each opening to write wipes the spares that can't be read, until they're reused" {
+test "opening to write frees a spare that can't be read, even one that's already wiped" {
   var pager = Pager.open(small_layout())
-  torn = small_shape.position(pager.commit(filled([1], 1)).addresses[0])
-  Medium.write(torn, [7; 512])
+  spare = pager.commit(filled([1], 1)).addresses[0]
+  torn = small_shape.position(spare)
+  remains: Sector = each([7; 512], [0; 512])
+  Medium.write(torn, remains)
   _ = Pager.open(small_layout(), :read_only)
-  expect Medium.read(torn) == [7; 512]
+  expect Medium.read(torn) == remains
 
-  for _ in 0..2 {
-    earlier = Medium.write.calls.size
-    pager = Pager.open(small_layout())
-    expect Medium.write.calls[earlier..].map(call => call.args.position) == [torn]
-    expect Medium.read(torn) == [0; 512]
-  }
-
-  _ = pager.commit(filled([0, 1, 2, 3, 4, 5], 2))
-  _ = pager.sweep()
   earlier = Medium.write.calls.size
   _ = Pager.open(small_layout())
-  expect Medium.write.calls.size == earlier
+  _ = Pager.open(small_layout())
+  expect Medium.write.calls[earlier..].map(call => (call.args.position, call.args.sector))
+    == [(torn, [0; 512]), (torn, sector.encode(:unused, spare))]
+}
+
+test "the time that it takes to free two spares, worked by hand" {
+  ruin(at(1, 1))
+  ruin(at(2, 2))
+  recovered = mount.recover(small_layout()).drive
+  expect (recovered.track, recovered.now) == (0, 5000)
+
+  // The wipes end at 5600 and 6300. The marks start from track 2, and end at 6900 and 7400.
+  opened = Pager.open(small_layout()).drive
+  expect (opened.track, opened.now) == (1, 7400)
 }
 
 test "damage to an earlier commit or to a home is reported" {

@@ -12,6 +12,7 @@ type SlowDrive {
   layout: Layout,
   sectors: List<Sector>,
   held: List<Address>,
+  torn: List<Address> = [],  // while the pager opens
   track: Int = 0,
   now: Int = 0,
 }
@@ -60,7 +61,7 @@ SlowDrive is Medium {
         @held = [address]
       }
       else => {
-        expect @layout.homes.has(address)
+        expect @layout.homes.has(address) or @torn.has(address)
         _ = @take_first_to_arrive([address])
       }
     }
@@ -72,7 +73,12 @@ SlowDrive is Medium {
 
 fn SlowDrive.free(self) -> List<Address> { @layout.spares.filter(spare => not @held.has(spare)) }
 
-type Step = read(u16) | commit(first: u16, others: List<u16>) | idle(u16) | sweep | reopen
+type Step =
+  | read(u16)
+  | commit(first: u16, others: List<u16>)
+  | idle(u16)
+  | sweep
+  | reopen(torn: List<u16>)
 
 // A step's numbers are scaled to fit the disk.
 fn take_step(edit pager: Pager, edit model: SlowDrive, step: Step) {
@@ -95,10 +101,14 @@ fn take_step(edit pager: Pager, edit model: SlowDrive, step: Step) {
       model.now = began + duration
     }
     :sweep => with Medium = edit model { _ = pager.sweep() }
-    :reopen => {
+    :reopen(torn) => {
+      free = model.free()
+      model.torn = torn.map(number => free[number % free.size])
+      for spare in model.torn { model.sectors[model.layout.shape.position(spare)] = [7; 512] }
       (model.track, model.now) = (0, 0)
       layout = copy model.layout
       pager = with Medium = edit model { Pager.open(layout) }
+      model.torn = []
     }
   }
 
@@ -142,7 +152,7 @@ test "the slow model agrees on large disks, through a long run" {
   for round in 0..120 {
     numbers = List.filled_by(4, _ => u16.wrap(rng.next()))
     steps.append([:read(numbers[0]), :commit(numbers[0], numbers[1..])])
-    if round % 80 == 0 { steps.append([:idle(numbers[1]), :reopen]) }
+    if round % 80 == 0 { steps.append([:idle(numbers[1]), :reopen([])]) }
   }
 
   follow(Layout(shape, :scattered), steps)
