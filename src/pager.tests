@@ -1,4 +1,6 @@
 import ./disks { blank_disk, filled, page_of, small_layout, small_shape }
+import ./medium { PowerLost }
+import ./power_cut { PowerCut }
 import ./sector { Sector }
 
 with Medium = blank_disk()
@@ -97,6 +99,36 @@ test "opening to write frees a spare that can't be read, even one that's already
   _ = Pager.open(small_layout())
   expect Medium.write.calls[earlier..].map(call => (call.args.position, call.args.sector))
     == [(torn, [0; 512]), (torn, sector.encode(:unused, spare))]
+}
+
+// Loses power in a write, and keeps only the back half of it.
+type TearsFront { sectors: List<Sector>, writes_left: Int }
+
+TearsFront is Medium {
+  fn read(self, position: Size) -> Sector { @sectors[position] }
+
+  fn write(edit self, position: Size, bytes: Sector) {
+    @writes_left -= 1
+    from = if @writes_left < 0 { 256 } else { 0 }
+    @sectors[position][from..].copy_from(bytes[from..])
+    if @writes_left < 0 { fail PowerLost {} }
+  }
+
+  fn sync(self) {}
+  fn refresh(self, position: Size) -> Sector { @sectors[position] }
+}
+
+test "a torn commit doesn't come back if the power fails again as its spare is freed" {
+  var pager = Pager.open(small_layout()), page = page_of(0)
+  page[0] = 1
+  with Medium = PowerCut { writes_left: 0 } {
+    expect pager.commit(Map.of_pairs([(u16(1), page)])) fails PowerLost {}
+  }
+
+  with Medium = TearsFront { sectors: copy Medium.sectors, writes_left: each(0..2) } {
+    expect Pager.open(small_layout()) fails PowerLost {}
+    expect reopened(1) == page_of(0)
+  }
 }
 
 test "the time that it takes to free two spares, worked by hand" {
