@@ -167,6 +167,9 @@ fn crash_repeatedly(layout: Layout, seed: u32) {
     if rng.chance(0.6) { medium.cut_power() }
     seen = pages_on(edit medium)
     expect model.possible.has(seen)
+
+    // A commit that has been seen to be missing never comes back.
+    while model.possible.last() != seen { _ = model.possible.pop() }
   }
 }
 
@@ -182,6 +185,47 @@ test "through kills, failed syncs and power cuts, commits are whole and never lo
 
 test "runs that failed before unreadable spares were wiped" {
   crash_two_disks(each(575, 3_341_645_930))
+}
+
+// Tears a commit's entries, and then fails again and again while the disk is being opened.
+fn interrupt_opening(layout: Layout, seed: u32) {
+  var rng = random.new(seed), medium = FailingMedium(layout, seed)
+  for commit in 1..=30 {
+    medium.operations_left = none
+    pages = Map.of(
+      [u16(0), u16(rng.below(layout.homes.size))],
+      number => (number, random_page(edit rng, commit)),
+    )
+    entries = with Medium = edit medium {
+      var pager = Pager.open(layout)
+      pager.commit(pages).addresses
+    }
+
+    for entry in entries {
+      position = layout.shape.position(entry)
+      var noise = [u8(0); sector_size]
+      noise.copy_from(rng.bytes(sector_size))
+      medium.saved[position] = interrupted(edit rng, noise, medium.saved[position])
+    }
+
+    medium.cut_power()
+    seen = pages_on(edit medium)
+    for _ in 0..4 {
+      medium.operations_left = rng.below(12)
+      with Medium = edit medium {
+        _ = Pager.open(layout) catch io.Error(_) {}
+      }
+
+      if rng.chance(0.6) { medium.cut_power() }
+      expect pages_on(edit medium) == seen
+    }
+  }
+}
+
+test "however often opening is interrupted, no commit comes back or is lost" (seed: u32) {
+  var rng = random.new(seed)
+  interrupt_opening(small_layout(), seed)
+  interrupt_opening(Layout(random_shape(edit rng), :scattered), seed)
 }
 
 // Here a commit that wasn't reported can vanish between two looks, until a writer has opened the
