@@ -7,7 +7,8 @@ The spec is a short brief, so these are decisions that the owner may want to cha
 
 ## Rules that must always hold
 1. A commit that was reported is never lost, wherever the power fails.
-2. A commit is there whole or not at all.
+2. A commit is there whole or not at all, and a torn one never comes back, even if the power fails
+   again while its spare is being freed.
 3. Each journal write takes the free spare that the head can reach soonest.
 4. A spare is reused only when recovery no longer needs it.
 5. A stale sector from an earlier commit is never replayed over a newer page.
@@ -47,11 +48,15 @@ The spec is a short brief, so these are decisions that the owner may want to cha
   all, even those that held nothing. If it can't be written, the command goes on as if it had been.
 - If any spare is unreadable, recovery reads every home too, and so is slower.
 - `put`, `remove`, `sweep` and `run` then free the unreadable spares, straight after recovery and
-  before any work of their own. They make two passes over them, with a sync after each: one fills
-  each spare with zeros, and one marks each unused. A pass starts at whichever end of its tracks is
-  nearer the head, or the lower in a tie, and on each track takes the spares as they come around.
-  That moves the head and the clock like any other write, but it's in no time that's printed, and
-  doesn't count toward `--cut-power-after`. Syncing, and saving the last record again, take no time.
+  before any work of their own. They make three passes over them, with a sync after each:
+  1. Each spare is read, and written back on the next turn with the byte for its kind cleared.
+  2. Each is filled with zeros.
+  3. Each is marked unused.
+
+  A pass starts at whichever end of its tracks is nearer the head, or the lower in a tie, and on
+  each track takes the spares as they come around. These reads and writes move the head and the
+  clock like any others, but they're in no time that's printed, and don't count toward
+  `--cut-power-after`. Syncing, and saving the last record again, take no time.
 - A command whose write or sync fails exits with 2, and its commit may still count. Until a writer
   has opened the disk, that commit may show in `get` or `list` and then be gone. If it goes just as
   a writer is opening the disk, that command changes nothing, exits with 2 and says to try again.

@@ -79,8 +79,9 @@ before it changes anything:
   then are the other spares free. Nothing at a fixed place says where the journal is.
 - **Recovery** (src/mount.stet, src/recovery.stet) reads every spare, and follows the links from the
   newest whole commit back to a checkpoint. Whatever isn't on that chain is stale.
-  A command that may write then wipes any torn spare, so that a later torn write can't complete it,
-  and marks it unused.
+  A command that may write then frees any torn spare in three writes, so that no other torn write
+  can complete it. It clears one byte that every record needs, wipes the rest, and marks it
+  unused.
 - **The catalog** (src/catalog.stet) is a hash table with a bucket in each page.
 
 ## What's proved
@@ -114,9 +115,10 @@ commit ever succeeds, or what a crash leaves for the next run. That's only teste
   nothing hides a failed sync by trying again. A `put`, `remove` or `sweep` fails if its commit or
   sweep does. A script stops there too, and writes output after each step before it starts the next.
 - **Opening.** A pager that was opened to read never writes. One that's opened to write first saves
-  the last record's sectors again, then wipes each unreadable spare, and then marks those unused,
-  with a sync after each of those steps. It checks each time that the record that it saved is what
-  recovery read, and doesn't open otherwise.
+  the last record's sectors again, and then makes the three writes to each unreadable spare, with a
+  sync after each of those steps. It checks each time that the record that it saved is what recovery
+  read, and doesn't open otherwise. If one of the three writes leaves any mix of the old bytes and
+  the new, the spare is either unchanged or part of no record.
 - **The image.** Saving a sector again writes just the bytes that were read from that place. Each
   write and sync that succeeds has reached the file, with or without `--cut-power-after`. No two
   pages or spares share a place in it. Creating and locking the file, and its header, are only
@@ -125,12 +127,12 @@ commit ever succeeds, or what a crash leaves for the next run. That's only teste
   checksum notices damage is only tested.
 
 ## What's only tested
-- That reported commits are never lost, that others are whole or absent, and that recovery accepts
-  whatever a crash leaves. On many shapes of disk, the pager runs beside a plain list of pages
-  through kills, failed writes and syncs, and power cuts. A torn write may keep the front, back,
-  middle or ends of its sector, and what a failed sync left in memory may be dropped at any read.
-  The real commands are tried with a kill, a power loss and a failing disk at their file
-  operations, and two at a time.
+- That reported commits are never lost, that others are whole or absent, that a torn one never comes
+  back, and that recovery accepts whatever a crash leaves. On many shapes of disk, the pager runs
+  beside a plain list of pages through kills, failed writes and syncs, and power cuts, even as it
+  opens. A torn write may keep the front, back, middle or ends of its sector, and what a failed sync
+  left in memory may be dropped at any read. The real commands are tried with a kill, a power loss
+  and a failing disk at their file operations, and two at a time.
 - That one damaged sector is reported or does no harm, unless it's in the last commit (above).
 - That the head and the clock are right through a whole run, and how ties are broken. A slow model
   with its own head and clock follows the pager on many shapes of disk, with each kind of journal.

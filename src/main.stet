@@ -42,9 +42,9 @@ claim never uses Spares.release_all_but except [Pager.write_checkpoint]
 
 // The head and the clock move for each read and write, and otherwise only time passes, while idle.
 // A plan moves its own copy of the drive.
-claim never uses Medium.read except [mount.read, Medium.refresh]
+claim never uses Medium.read except [mount.read_bytes, Medium.refresh]
 claim never uses Drive.new except [mount.recover]
-claim never uses Drive.pass_over except [mount.read, Pager.write, Drive.plan_pass]
+claim never uses Drive.pass_over except [mount.read_bytes, Pager.write, Drive.plan_pass]
 claim never uses Drive.rest_until except [Pager.idle]
 
 // Keeps a catalog of disks on a simulated floppy, which commits wherever its head is.

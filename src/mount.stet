@@ -181,6 +181,18 @@ pub fn read(edit drive: Drive, layout: Layout, address: Address) -> Contents? {
     }
   }
 
+  sector.decode(read_bytes(edit drive, layout, address), address)
+}
+
+pub fn read_bytes(edit drive: Drive, layout: Layout, address: Address) -> Sector {
+  claim has_passed_over(old drive, drive, address)
+  claim Medium.read.calls.size <= 1
+  claim if succeeds {
+    any Medium.read(position) returned bytes {
+      position == layout.shape.position(address) and result == bytes
+    }
+  }
+
   drive.pass_over(address)
-  sector.decode(Medium.read(layout.shape.position(address)), address)
+  Medium.read(layout.shape.position(address))
 }

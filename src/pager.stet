@@ -5,7 +5,7 @@ import ./layout { Layout }
 import ./medium { Medium }
 import ./mount { Mount }
 import ./recovery { Damage, serial_in }
-import ./sector { Contents, Entry, Page, PageNumber, Serial, Version }
+import ./sector { Contents, Entry, Page, PageNumber, Sector, Serial, Version }
 import ./spares { Spares }
 
 // If a write or a sync fails, drop the pager and open another, which finds out what the disk holds.
@@ -93,6 +93,9 @@ pub data Sweep {
 
 pub type Access = read_only | read_write
 
+// What's put in a sector. A spoiled one keeps all that it had, apart from its kind.
+type Writing = readable(Contents) | spoiled(had: Sector) | wiped
+
 pub fn Pager.open(layout: Layout, access: Access = :read_write) -> Pager {
   // It starts with just what recovery found.
   claim if succeeds {
@@ -119,8 +122,9 @@ pub fn Pager.open(layout: Layout, access: Access = :read_write) -> Pager {
 
   // Opening to write first saves the last record, and then wipes each unreadable spare.
   claim before Pager.write(_, _, _) { has_saved_tip(layout) }
+  claim if succeeds and access is :read_write { has_saved_tip(layout) }
   claim if succeeds and access is :read_write {
-    has_saved_tip(layout) and after Pager.write returned _ { Medium.sync returned _ }
+    after Pager.write returned _ { Medium.sync returned _ }
   }
 
   claim if succeeds and access is :read_write {
@@ -179,13 +183,13 @@ fn save_again(layout: Layout, found: Mount) {
   Medium.sync()
 }
 
-// Makes ordinary free spares of those that can't be read.
+// Makes ordinary free spares of those that can't be read, in three passes that are each synced.
 //
-// A torn spare may hold part of a record whose serial is about to be used again. If a later write
-// to it were torn too, and happened to supply the rest, two records would have one serial. So it's
-// wiped, and only marked unused once that's saved, since nothing wipes a spare that can be read.
+// A torn spare may hold most of a record, which another torn write could complete, so it's wiped.
+// Most pages end in zeros, so even a torn wipe could do that, unless the spare is spoiled first.
+// Marking it unused comes last, since nothing wipes a spare that can be read.
 //
-// A spare that reads as wiped is wiped again, since the sync after the first time may have failed.
+// A spare that reads as spoiled or wiped gets all three, since an earlier sync may have failed.
 fn Pager.reclaim(edit self, unreadable: [Address]) {
   proved require @access is :read_write
   proved require every address in unreadable { @spares.free.has(address) }
@@ -193,16 +197,34 @@ fn Pager.reclaim(edit self, unreadable: [Address]) {
     every spare in unreadable { was_wiped(spare) and was_marked_unused(spare) }
   }
 
-  claim before Pager.write(_, spare, contents) {
-    if contents is some(:unused) { was_wiped(spare) and are_wipes_synced() }
+  claim if succeeds {
+    after Pager.write returned _ { Medium.sync returned _ }
+  }
+
+  claim before Pager.write(_, spare, writing) {
+    match writing {
+      :spoiled(had) =>
+        last mount.read_bytes(_, _, address) returned bytes and address == spare and bytes == had
+      :wiped => was_spoiled(spare) and are_spoils_synced()
+      :readable(_) => was_wiped(spare) and are_wipes_synced()
+    }
   }
 
   if unreadable.is_empty() { return }
+  spoils = @drive.plan_pass(unreadable)
+  for at, address in spoils {
+    invariant every spare in spoils[..at] { was_spoiled(spare) }
+
+    had = mount.read_bytes(edit @drive, @layout, address)
+    @write(address, :spoiled(had))
+  }
+
+  Medium.sync()
   wipes = @drive.plan_pass(unreadable)
   for at, address in wipes {
     invariant every spare in wipes[..at] { was_wiped(spare) }
 
-    @write(address, none)
+    @write(address, :wiped)
   }
 
   Medium.sync()
@@ -210,7 +232,7 @@ fn Pager.reclaim(edit self, unreadable: [Address]) {
   for at, address in marks {
     invariant every spare in marks[..at] { was_marked_unused(spare) }
 
-    @write(address, :unused)
+    @write(address, :readable(:unused))
   }
 
   Medium.sync()
@@ -284,8 +306,10 @@ pub fn Pager.commit(edit self, pages: Map<PageNumber, Page>) -> Receipt {
   }
 
   // It links to the record before, which is a new checkpoint if it had to sweep first.
-  claim before Pager.write(_, _, contents) {
-    if contents is some(:entry(entry)) { entry.parent == old @tip or was_journaled(entry.parent) }
+  claim before Pager.write(_, _, writing) {
+    if writing is :readable(:entry(entry)) {
+      entry.parent == old @tip or was_journaled(entry.parent)
+    }
   }
 
   // No other page changes, and none does if the commit fails.
@@ -390,7 +414,7 @@ fn Pager.carry_home(edit self, number: PageNumber) {
   claim if succeeds { not @away.has(number) }
   claim if succeeds { @drive.now == (old @drive).end_of(@layout.homes[number]) }
 
-  @write(@layout.homes[number], :home(@away[number]))
+  @write(@layout.homes[number], :readable(:home(@away[number])))
   _ = @away.swap_remove(number)
 }
 
@@ -407,7 +431,7 @@ fn Pager.write_checkpoint(edit self) -> Address {
   // The spare that stays held is the checkpoint's, and the next commit links to it.
   claim if succeeds {
     @spares.held == [result]
-      and Pager.write(address: result, contents: Contents.checkpoint(@tip)) returned _
+      and Pager.write(address: result, writing: Writing.readable(:checkpoint(@tip))) returned _
   }
 
   Medium.sync()
@@ -428,7 +452,10 @@ fn Pager.take_serial(edit self) -> Serial {
 fn Pager.write_spare(edit self, contents: Contents) -> Address {
   proved require @access is :read_write
   proved require @is_next_in_journal(contents)
-  claim if succeeds { Pager.write(address: result, contents: contents) returned _ }
+  claim if succeeds {
+    Pager.write(address: result, writing: Writing.readable(contents)) returned _
+  }
+
   claim if succeeds { is_soonest_free(old @spares, old @drive, result) }
   claim if succeeds { @spares.held == old @spares.held + [result] }
   claim @spares.free.size >= old @spares.free.size - 1
@@ -436,13 +463,12 @@ fn Pager.write_spare(edit self, contents: Contents) -> Address {
   claim if succeeds { has_passed_over(old @drive, @drive, result) }
 
   address = @spares.soonest(@drive)
-  @write(address, contents)
+  @write(address, :readable(contents))
   @spares.hold(address)
   address
 }
 
-// Wipes the sector if there are no contents.
-fn Pager.write(edit self, address: Address, contents: Contents?) {
+fn Pager.write(edit self, address: Address, writing: Writing) {
   // A pager that was opened to read hasn't saved the last record, so it never writes. The plain
   // `require` lets tests see that too.
   require @access is :read_write
@@ -452,35 +478,45 @@ fn Pager.write(edit self, address: Address, contents: Contents?) {
   proved require not (@layout.spares.has(address) and @spares.held.has(address))
 
   // Every journal write takes the soonest free spare, whichever code makes it.
-  proved require if contents is some(:entry(_) | :checkpoint(_)) {
+  proved require if writing is :readable(:entry(_) | :checkpoint(_)) {
     is_soonest_free(@spares, @drive, address)
   }
 
-  proved require @may_write(address, contents)
+  proved require @may_write(address, writing)
   claim has_passed_over(old @drive, @drive, address)
   claim Medium.write.calls.size <= 1
   claim before Medium.write(position, bytes) {
-    position == (old @layout).shape.position(address) and sector.decode(bytes, address) == contents
+    decoded = sector.decode(bytes, address)
+    position == (old @layout).shape.position(address) and match writing {
+      :readable(contents) => decoded == contents and bytes == sector.encode(contents, address)
+      :spoiled(had) => decoded is none and bytes == sector.spoil(had)
+      :wiped => decoded is none and bytes == sector.wiped
+    }
   }
 
   claim if succeeds { Medium.write returned _ }
 
-  if contents is some(written) {
-    proof sector.reads_back(written, address)
+  if writing is :readable(contents) {
+    proof sector.reads_back(contents, address)
   }
 
   @drive.pass_over(address)
-  bytes = if contents is some(written) { sector.encode(written, address) } else { sector.wiped }
+  bytes = match writing {
+    :readable(contents) => sector.encode(contents, address)
+    :spoiled(had) => sector.spoil(had)
+    :wiped => sector.wiped
+  }
+
   Medium.write(@layout.shape.position(address), bytes)
 }
 
-// A home only ever gets its page's newest version, and only a free spare is wiped or marked.
-spec fn Pager.may_write(self, address: Address, contents: Contents?) -> Bool {
-  match contents {
-    some(:home(version)) =>
+// A home only ever gets its page's newest version, and only a free spare is reclaimed.
+spec fn Pager.may_write(self, address: Address, writing: Writing) -> Bool {
+  match writing {
+    :readable(:home(version)) =>
       @away.get(version.number) == version and @layout.homes.get(version.number) == address
-    none | some(:unused) => @spares.free.has(address)
-    some(other) => @is_next_in_journal(other)
+    :spoiled(_) | :wiped | :readable(:unused) => @spares.free.has(address)
+    :readable(other) => @is_next_in_journal(other)
   }
 }
 
@@ -495,37 +531,47 @@ spec fn Pager.is_next_in_journal(self, contents: Contents) -> Bool {
 }
 
 spec fn went_home(layout: Layout, version: Version) -> Bool {
-  any Pager.write(_, address, contents) returned _ {
-    layout.homes.get(version.number) == address and contents == Contents.home(version)
+  any Pager.write(_, address, writing) returned _ {
+    layout.homes.get(version.number) == address and writing == Writing.readable(:home(version))
   }
 }
 
 spec fn has_entry(spares: Spares, version: Version, commit_size: Int) -> Bool {
-  any Pager.write(_, address, contents) returned _ {
+  any Pager.write(_, address, writing) returned _ {
     spares.held.has(address)
-      and contents is some(:entry(entry))
+      and writing is :readable(:entry(entry))
       and entry.version == version
       and entry.commit_size == commit_size
   }
 }
 
 spec fn was_journaled(serial: Serial) -> Bool {
-  any Pager.write(_, _, contents) returned _ {
-    contents is some(written) and serial_in(written) == serial
+  any Pager.write(_, _, writing) returned _ {
+    writing is :readable(contents) and serial_in(contents) == serial
+  }
+}
+
+spec fn was_spoiled(spare: Address) -> Bool {
+  any Pager.write(_, address, writing) returned _ { address == spare and writing is :spoiled(_) }
+}
+
+spec fn are_spoils_synced() -> Bool {
+  after Pager.write(_, _, writing) returned _ {
+    writing is not :spoiled(_) or Medium.sync returned _
   }
 }
 
 spec fn was_wiped(spare: Address) -> Bool {
-  any Pager.write(_, address, contents) returned _ { address == spare and contents is none }
+  any Pager.write(_, address, writing) returned _ { address == spare and writing is :wiped }
 }
 
 spec fn are_wipes_synced() -> Bool {
-  after Pager.write(_, _, contents) returned _ { contents is not none or Medium.sync returned _ }
+  after Pager.write(_, _, writing) returned _ { writing is not :wiped or Medium.sync returned _ }
 }
 
 spec fn was_marked_unused(spare: Address) -> Bool {
-  any Pager.write(_, address, contents) returned _ {
-    address == spare and contents is some(:unused)
+  any Pager.write(_, address, writing) returned _ {
+    address == spare and writing is :readable(:unused)
   }
 }
 

@@ -94,24 +94,27 @@ test "opening to write frees a spare that can't be read, even one that's already
   _ = Pager.open(small_layout(), :read_only)
   expect Medium.read(torn) == remains
 
+  var spoiled = remains
+  spoiled[4] = 0
   earlier = Medium.write.calls.size
   _ = Pager.open(small_layout())
   _ = Pager.open(small_layout())
   expect Medium.write.calls[earlier..].map(call => (call.args.position, call.args.sector))
-    == [(torn, [0; 512]), (torn, sector.encode(:unused, spare))]
+    == [(torn, spoiled), (torn, [0; 512]), (torn, sector.encode(:unused, spare))]
 }
 
-// Loses power in a write, and keeps only the back half of it.
+// Loses power in one write, and keeps only the back half of it.
 type TearsFront { sectors: List<Sector>, writes_left: Int }
 
 TearsFront is Medium {
   fn read(self, position: Size) -> Sector { @sectors[position] }
 
   fn write(edit self, position: Size, bytes: Sector) {
+    is_torn = @writes_left == 0
     @writes_left -= 1
-    from = if @writes_left < 0 { 256 } else { 0 }
+    from = if is_torn { 256 } else { 0 }
     @sectors[position][from..].copy_from(bytes[from..])
-    if @writes_left < 0 { fail PowerLost {} }
+    if is_torn { fail PowerLost {} }
   }
 
   fn sync(self) {}
@@ -125,7 +128,7 @@ test "a torn commit doesn't come back if the power fails again as its spare is f
     expect pager.commit(Map.of_pairs([(u16(1), page)])) fails PowerLost {}
   }
 
-  with Medium = TearsFront { sectors: copy Medium.sectors, writes_left: each(0..2) } {
+  with Medium = TearsFront { sectors: copy Medium.sectors, writes_left: each(0..3) } {
     expect Pager.open(small_layout()) fails PowerLost {}
     expect reopened(1) == page_of(0)
   }
@@ -137,9 +140,10 @@ test "the time that it takes to free two spares, worked by hand" {
   recovered = mount.recover(small_layout()).drive
   expect (recovered.track, recovered.now) == (0, 5000)
 
-  // The wipes end at 5600 and 6300. The marks start from track 2, and end at 6900 and 7400.
+  // The first is read by 5600 and spoiled by 6200, and the second by 6900 and 7500. The wipes start
+  // from track 2, and end at 8100 and 8600. The marks start from track 1, and end at 9200 and 9900.
   opened = Pager.open(small_layout()).drive
-  expect (opened.track, opened.now) == (1, 7400)
+  expect (opened.track, opened.now) == (2, 9900)
 }
 
 test "damage to an earlier commit or to a home is reported" {

@@ -47,6 +47,12 @@ pub type Contents =
 // an old write left in it.
 pub const wiped: Sector = [0; sector_size]
 
+// Clears the kind, which no readable sector lacks, and changes no other byte.
+pub fn spoil(take sector: Sector) -> Sector {
+  sector[kind_at] = 0
+  sector
+}
+
 pub fn encode(contents: Contents, address: Address) -> Sector {
   var sector = [u8(0); sector_size]
   match contents {
@@ -91,6 +97,23 @@ pub fn decode(sector: Sector, address: Address) -> Contents? {
 
 pub proof fn reads_back(contents: Contents, address: Address) {
   claim decode(encode(contents, address), address) == contents
+}
+
+// An unreadable spare is spoiled, then wiped, and then marked unused. However one of those writes
+// is torn, what's left is the spare as it was, or isn't part of any record.
+pub proof fn freeing_revives_nothing(spare: Sector, left: Sector, address: Address) {
+  claim if is_torn_write(left, spare, spoil(spare)) {
+    left == spare or decode(left, address) is none
+  }
+
+  claim if is_torn_write(left, spoil(spare), wiped) { decode(left, address) is none }
+  claim if is_torn_write(left, wiped, encode(:unused, address)) {
+    decode(left, address) is none | some(:unused)
+  }
+}
+
+spec fn is_torn_write(left: Sector, before: Sector, written: Sector) -> Bool {
+  every at in 0..sector_size { left[at] == before[at] or left[at] == written[at] }
 }
 
 fn checksum(sector: Sector, address: Address) -> u32 {
