@@ -411,3 +411,53 @@ test "a report starts from the image's catalog" with scenarios {
     expect run_command("d report -", input: "remove C").exit_code == 1
   })
 }
+
+test "a session with odd words, a marked script, a power cut and forced sweeps" with scenarios {
+  scenarios.run(main, autostart: false, () => {
+    doom = "DOOM Doom -- type setup -h for help"
+    expect output_of("d format --tracks 4 --sectors 6 --spares 2")
+      == "formatted 16 pages and 8 spares\n"
+    expect output_of("d put {doom}") == "commit 1: wrote 1:1 in 11.1 ms\n"
+
+    write_file("s", "\u{feff}get DOOM\r\nput ELITE Elite\r\n")
+    expect run_command("d run s --cut-power-after 0") == CommandResult {
+      ..failure(4, "the drive lost power during a write"),
+      stdout: "found {doom}\n",
+    }
+
+    expect warned_output_of("d list") == "{doom}\n"
+    expect warned_output_of("d put {doom}") == "nothing to change\n"
+    expect output_of("d inspect") == """
+      recovery took 277.8 ms
+      commit 1 at 1:1 has page 4, and links to 0
+      checkpoint 0 at 0:0
+      pages away: 1, free spares: 6 of 8
+
+      track 0
+          0 C*.o
+          1 .#..
+          2 ..o.
+          3 o..o
+          4 .o..
+          5 ..o.
+      . home   * home of a page that's away   o free   # entry   C checkpoint   ! unreadable
+
+      """
+
+    expect output_of("d put -- -A --help") == "commit 2: wrote 2:5 in 11.1 ms\n"
+    puts = List.filled_by(13, i => "put A {i + 1}\n").join("")
+    expect output_of("d report -", input: "put -A --help\n{puts}") == """
+                            scattered  fixed at edge  fixed mid-disk
+      commits                      13             13              13
+      journal write, mean     36.8 ms        20.5 ms         23.9 ms
+      journal write, worst    44.4 ms        44.4 ms         44.4 ms
+      whole commit, mean      53.0 ms        43.6 ms         45.3 ms
+      whole commit, worst    177.8 ms       177.8 ms        177.8 ms
+      forced sweeps                 2              2               2
+      all waiting            733.3 ms       633.3 ms        655.5 ms
+      sweeping while idle      0.0 ms         0.0 ms          0.0 ms
+      recovery               277.8 ms       155.6 ms        155.6 ms
+
+      """
+  })
+}

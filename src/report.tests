@@ -26,6 +26,21 @@ test "a sweep counts as waiting only if a commit was forced to do it" {
   expect rested.waiting == rested.commits.sum()
 }
 
+// The journal has room for six commits of one page between sweeps.
+test "every forced sweep is counted" {
+  (commits, sweeps) = each((6, 0), (7, 1), (12, 1), (13, 2), (19, 3))
+  puts = List.filled_by(commits, i => "put A {i}\n")
+  expect timings_of(each(Placement.all), puts.join("")).forced_sweeps == sweeps
+}
+
+test "a put that changes nothing waits for its reads, as a get does" {
+  placement = each(Placement.all)
+  at_home = "put A x\nidle 1000\n"
+  unchanged = timings_of(placement, "{at_home}put A x")
+  expect unchanged.waiting > timings_of(placement, at_home).waiting
+  expect unchanged == timings_of(placement, "{at_home}get A")
+}
+
 test "a script with no commits has no averages" {
   expect compare(small_shape, List.filled(16, page_of(0)), []).count(" -") == 12
 }
