@@ -19,3 +19,11 @@ grep -q '^pages away: 0, free spares: 764 of 765$' map
 [ "$("$PROGRAM" big.img get D239999)" = "$(tail -n 1 expected)" ]
 "$PROGRAM" big.img list > listed
 tail -n +2 expected | cmp - listed
+
+# A disk with the most spares, where only the checkpoint can be read.
+"$PROGRAM" worn.img format --tracks 255 --sectors 64 --spares 63 > /dev/null
+dd if=/dev/zero of=worn.img bs=512 seek=2 count=16319 conv=notrunc 2> /dev/null
+"$PROGRAM" worn.img sweep > /dev/null 2> errors
+grep -q "^floppy: 16064 spares can't be read" errors
+"$PROGRAM" worn.img inspect > map 2> errors
+[ ! -s errors ]
