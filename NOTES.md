@@ -2,6 +2,10 @@
 
 ## Open questions about the spec
 The spec is a short brief, so these are decisions that the owner may want to change.
+- **Should a writer free unreadable spares if its warning couldn't be written?** It does, since a
+  command goes on just as it would have. So with standard error full or closed, the only warning of
+  a dropped commit is lost. Leaving those spares wiped would have the next command warn again, and
+  keep recovery slow until a writer's warning got out.
 - **Should a damaged disk be salvaged?** There's no repair command. A hole in the journal stops every
   command, and a bad home stops those that need its page.
 
@@ -45,8 +49,8 @@ The spec is a short brief, so these are decisions that the owner may want to cha
   differs.
 - A report starts each of its disks with every page home.
 - The warning about unreadable spares comes as soon as recovery accepts the disk. It counts them
-  all, even those that held nothing. If it can't be written, the command goes on as if it had been.
-- If any spare is unreadable, recovery reads every home too, and so is slower.
+  all, even those that held nothing.
+- If any spare is unreadable, recovery reads every home too, in a second pass, and so is slower.
 - `put`, `remove`, `sweep` and `run` then free the unreadable spares, straight after recovery and
   before any work of their own. They make three passes over them, with a sync after each:
   1. Each spare is read, and written back on the next turn with the byte for its kind cleared.
@@ -55,8 +59,9 @@ The spec is a short brief, so these are decisions that the owner may want to cha
 
   A pass starts at whichever end of its tracks is nearer the head, or the lower in a tie, and on
   each track takes the spares as they come around. These reads and writes move the head and the
-  clock like any others, but they're in no time that's printed, and don't count toward
-  `--cut-power-after`. Syncing, and saving the last record again, take no time.
+  clock like any others, and the command's own work starts from there. They aren't part of a
+  commit's or a sweep's time, and don't count toward `--cut-power-after`. Syncing, and saving the
+  last record again, take no time.
 - A command whose write or sync fails exits with 2, and its commit may still count. Until a writer
   has opened the disk, that commit may show in `get` or `list` and then be gone. If it goes just as
   a writer is opening the disk, that command changes nothing, exits with 2 and says to try again.
