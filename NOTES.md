@@ -1,30 +1,34 @@
 # Notes
 
 ## Open questions about the spec
-The spec is a short brief, so these are decisions that the owner may want to change.
-- **Should a writer free unreadable spares if its warning couldn't be written?** It does, since a
-  command goes on just as it would have. So with standard error full or closed, the only warning of
-  a dropped commit is lost. Leaving those spares wiped would have the next command warn again, and
-  keep recovery slow until a writer's warning got out.
-- **Should a damaged disk be salvaged?** There's no repair command. A hole in the journal stops every
-  command, and a bad home stops those that need its page.
+- **Should a loss be remembered once a writer has warned of it?** It isn't. A writer that drops a
+  last commit for an unreadable spare frees that spare, and nothing on the disk then shows that the
+  commit was ever made. So a later `salvage` exits with 0 and gives no warning, and rule 10 goes by
+  the catalog as that writer left it. Remembering would take a change to the image's format.
 
 ## Rules that must always hold
 1. A commit that was reported is never lost, wherever the power fails.
 2. A commit is there whole or not at all, and a torn one never comes back, even if the power fails
-   again while its spare is being freed.
+   again while its spare is being freed or scratched. Only `salvage` may save part of a commit, and
+   only of one that was once whole.
 3. Each journal write takes the free spare that the head can reach soonest.
 4. A spare is reused only when recovery no longer needs it.
 5. A stale sector from an earlier commit is never replayed over a newer page.
 6. A damaged sector is never passed off as part of the catalog.
 7. Nothing is written until the last record is safely on the disk, and saving it again changes none
-   of its bytes.
+   of its bytes. `scratch` is damage, so it doesn't wait for that, or spare what recovery needs.
 8. A `put` that has a label and exits with 0 has stored exactly the words that it was given.
 9. A commit that's dropped for an unreadable spare is never dropped without the warning.
+10. Salvage never hides a loss. Unless it exits with 3 or gives the warning, the new image has exactly
+    the catalog that was last committed.
+11. Every description in the new image is one that was committed for that label.
+12. `check` and `salvage` never change the image that they read.
+13. `salvage` never replaces a file, or leaves part of one under the new image's name.
 
 ## Other rules
-- Every command starts by recovering, with the head on track 0 at time 0. No simulated time passes
-  between commands, so only `idle`, `sweep` or running out of spares carries pages home.
+- Every command but `format`, `scratch`, `check` and `salvage` starts by recovering, with the head on
+  track 0 at time 0. No simulated time passes between commands, so only `idle`, `sweep` or running
+  out of spares carries pages home.
 - Only pages that are away are kept in memory. Reading any other moves the head.
 - If two spares are equally soon, the one on the lower track is taken.
 - A sweep starts at whichever end of its tracks is nearer the head.
@@ -49,7 +53,9 @@ The spec is a short brief, so these are decisions that the owner may want to cha
   differs.
 - A report starts each of its disks with every page home.
 - The warning about unreadable spares comes as soon as recovery accepts the disk. It counts them
-  all, even those that held nothing.
+  all, even those that held nothing. `check` and `salvage` give it on any disk with a bad spare, as
+  soon as they've read it, so it comes even if the new image then can't be saved.
+- A warning that can't be written changes nothing else, so a writer still frees the spares.
 - If any spare is unreadable, recovery reads every home too, in a second pass, and so is slower.
 - `put`, `remove`, `sweep` and `run` then free the unreadable spares, straight after recovery and
   before any work of their own. They make three passes over them, with a sync after each:
@@ -65,6 +71,17 @@ The spec is a short brief, so these are decisions that the owner may want to cha
 - A command whose write or sync fails exits with 2, and its commit may still count. Until a writer
   has opened the disk, that commit may show in `get` or `list` and then be gone. If it goes just as
   a writer is opening the disk, that command changes nothing, exits with 2 and says to try again.
+- A place for `scratch` is two numbers in decimal digits, with no sign, so `03:1` is `3:1`.
+- `scratch` clears each sector's byte for its kind, syncs, fills each with zeros, and syncs again. If
+  it's stopped or a write fails, only some of its sectors may have been damaged.
+- To `check` and `salvage`, a sector with a good checksum is still bad if this program couldn't have
+  written it there: it's of the wrong kind, has the wrong page or one that isn't part of a catalog,
+  or disagrees with another sector about their record.
+- A checkpoint is a record, and a new disk's homes name checkpoint 0. So with no readable checkpoint,
+  a record is usually reported as lost even if every disk is found.
+- If the computer can't read the image's file, `check` and `salvage` exit with 2, as the others do.
+- `salvage` leaves each disk on the page where it was found, and a lost page is empty. The new
+  image's serials start again from 0.
 - Runs on one image take turns, apart from those that only read it. A script keeps its turn while
   it waits for its output to be read.
 - The computer's own disk is trusted not to change, in a power cut, bytes that a write left the same,
