@@ -47,6 +47,7 @@ Each is written `floppy IMAGE COMMAND`. A place on the disk is printed as `track
 | `inspect` | Shows the commits that recovery finds, and a map of the disk |
 | `run SCRIPT` | Carries out a script, or standard input for `-` |
 | `report SCRIPT` | Times a script on copies of the catalog, and leaves the image alone |
+| `scratch TRACK:SECTOR...` | Fills those sectors with zeros, to rehearse damage. It does no recovery |
 
 Every word after `put`'s label is part of the description, even `--` or `-h`, and they're joined by
 single spaces. For a label that looks like an option, write `put -- -A text`.

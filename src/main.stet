@@ -16,6 +16,7 @@ import ./pager { Pager, TooLarge, Vanished }
 import ./power_cut { PowerCut }
 import ./recovery { Damage }
 import ./report
+import ./scratch { BadPlace }
 import ./script { BadLine, Step }
 import ./session { Stopped }
 import ./spares { Spares }
@@ -23,7 +24,7 @@ import ./wording
 
 // These make the pager's claims cover every sector that's changed, and every spare that's held or
 // freed. A refresh also writes a sector, but Image.refresh claims that it's with the bytes that
-// were there.
+// were there. The one other writer is the command whose job is damage.
 claim never uses files except [
   files.read,
   image.create,
@@ -34,7 +35,8 @@ claim never uses files except [
 ]
 
 claim never uses io.File.write_at except [image.create, Image.write]
-claim never uses Medium.write except [Pager.write, Medium.refresh]
+claim never uses Medium.write except [Pager.write, Medium.refresh, scratch.wipe]
+claim never uses scratch.wipe except [scratch_places]
 claim never uses Medium.refresh except [pager.save_again]
 claim never uses Spares.new except [mount.recover]
 claim never uses Spares.hold except [Pager.write_spare]
@@ -42,7 +44,7 @@ claim never uses Spares.release_all_but except [Pager.write_checkpoint]
 
 // The head and the clock move for each read and write, and otherwise only time passes, while idle.
 // A plan moves its own copy of the drive.
-claim never uses Medium.read except [mount.read_bytes, Medium.refresh]
+claim never uses Medium.read except [mount.read_bytes, Medium.refresh, scratch.wipe]
 claim never uses Drive.new except [mount.recover]
 claim never uses Drive.pass_over except [mount.read_bytes, Pager.write, Drive.plan_pass]
 claim never uses Drive.rest_until except [Pager.idle]
@@ -64,6 +66,7 @@ type CommandOf<Label, Description, Script> =
   | inspect  // show the commits that recovery finds, and a map of the disk
   | run(script: Script, Run)  // carry out a script, and print where each commit went
   | report(script: Script)  // time a script against fixed journals, changing nothing
+  | scratch(places: Words)  // fill the sector at each TRACK:SECTOR with zeros, as damage
 
 type Words = List<Text> where it.size > 0
 
@@ -104,6 +107,7 @@ fn main() -> u8 {
       BadLine(bad) => io.report(exit_unusable, "floppy: line {bad.line}: {bad.message}")
       OutputLost(lost) =>
         io.report(exit_unusable, "floppy: stopped after the step on line {lost.line}: {lost.error}")
+      BadPlace(problem) => io.report(exit_unusable, "floppy: {problem}")
       BadItem(problem) => io.report(exit_unusable, "floppy: {problem.message}")
       io.Error(error) => io.report(exit_unusable, "floppy: {error}")
       NotAnImage(_) => io.report(exit_unusable, "floppy: the file isn't a whole floppy image")
@@ -138,6 +142,7 @@ fn run(path: Path, command: Command) {
     :inspect => show_journal(path)
     :run(file, options) => run_script(path, read_script(file), options)
     :report(file) => print_report(path, read_script(file))
+    :scratch(places) => scratch_places(path, places)
   }
 }
 
@@ -232,4 +237,14 @@ fn print_report(path: Path, steps: [Step]) {
   }
 
   Console.print(report.compare(pager.layout.shape, pages, steps))
+}
+
+fn scratch_places(path: Path, places: [Text]) {
+  claim never uses mount.recover
+  claim before scratch.wipe(wiped) { scratch.positions_of(places, _) returned wiped }
+
+  disk = image.open(path, :read_write)
+  positions = scratch.positions_of(places, disk.layout().shape)
+  with Medium = disk { scratch.wipe(positions) }
+  Console.print("scratched {positions.size.with_noun("sector", "sectors")}")
 }

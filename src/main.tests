@@ -461,3 +461,34 @@ test "a session with odd words, a marked script, a power cut and forced sweeps" 
       """
   })
 }
+
+test "scratch zeros just its sectors, even on a disk that recovery refuses" with scenarios {
+  with_disk(() => {
+    damage(each("A Elite", "B Zork"))
+    var expected = image_bytes()
+    for position in [0, 9, 27] { expected[(1 + position) * 512..(2 + position) * 512].fill(0) }
+    expect output_of("d scratch 6:3 0:0 2:1 6:3") == "scratched 3 sectors\n"
+    expect output_of("d scratch 0:0") == "scratched 1 sector\n"
+    expect image_bytes() == expected
+  })
+}
+
+test "scratch changes nothing if any place is wrong" with scenarios {
+  with_disk(() => {
+    before = image_bytes()
+    expect run_command("d scratch 0:0 7:0") == failure(2, "\"7:0\" isn't on the disk")
+    expect run_command("d scratch 0:0 1,1")
+      == failure(2, "\"1,1\" isn't a place, which is written TRACK:SECTOR")
+    for places in ["", "0:0 -1:0", "0:0 99999999999999999999:0"] {
+      expect run_command("d scratch {places}").exit_code == 2
+    }
+
+    expect image_bytes() == before
+  })
+}
+
+test "scratch takes its turn as a writer" with scenarios {
+  other = each(Concurrent.all).arguments
+  (first, second) = each(("d scratch 1:1 3:3", other), (other, "d scratch 1:1 3:3"))
+  with_disk(() => check_concurrent(first, second))
+}
