@@ -221,7 +221,7 @@ pub spec fn are_pages_of(pages: Map<PageNumber, Version>, records: [Record]) -> 
 }
 
 // Returns the newest version of each page, in whatever order the versions come.
-fn replay(versions: [Version]) -> Map<PageNumber, Version> {
+pub fn replay(versions: [Version]) -> Map<PageNumber, Version> {
   claim every version in versions {
     result.get(version.number) is some(kept) and kept.serial >= version.serial
   }

@@ -1,0 +1,134 @@
+// Works out what's left of a damaged disk, from the records and homes that can be read.
+//
+// Recovery follows the chain, and stops at a hole. Here each commit is judged by itself. One that
+// isn't whole was either torn, or was damaged after it had been saved. Only a saved record is ever
+// linked to or carried home, so a link or a home that names it tells the two apart.
+import ./recovery { Record, Records }
+import ./sector { PageNumber, Serial, Version }
+
+pub data Remains {
+  pages: Map<PageNumber, Version>,  // those that aren't lost
+  lost_record: Serial?,             // the newest, if there are several
+}
+
+pub fn Remains.new(records: Records, homes: [Version]) -> Remains {
+  // Each page is in its newest version, from its home or from a commit that counts.
+  claim every number, version in result.pages {
+    version.number == number
+      and (homes.has(version) or any _, record in records.by_serial {
+        counts(record, records, homes) and record.versions.has(version)
+      })
+  }
+
+  claim every version in homes { has_at_least(result.pages, version) }
+  claim every _, record in records.by_serial {
+    if counts(record, records, homes) {
+      every version in record.versions { has_at_least(result.pages, version) }
+    }
+  }
+
+  claim if result.lost_record is some(serial) { is_lost(serial, records, homes) }
+  claim every serial: Serial {
+    if is_lost(serial, records, homes) { result.lost_record is some(newest) and serial <= newest }
+  }
+
+  // Part of a commit is never taken without a loss being reported.
+  claim result.lost_record is not none or every _, version in result.pages {
+    homes.has(version) or any _, record in records.by_serial {
+      record.addresses.size == record.size and record.versions.has(version)
+    }
+  }
+
+  journaled = counted_versions(records, homes)
+  Remains { pages: recovery.replay(homes + journaled), lost_record: newest_lost(records, homes) }
+}
+
+// The readable entries of the commits that count.
+fn counted_versions(records: Records, homes: [Version]) -> List<Version> {
+  claim every version in result {
+    any _, record in records.by_serial {
+      counts(record, records, homes) and record.versions.has(version)
+    }
+  }
+
+  claim every _, record in records.by_serial {
+    if counts(record, records, homes) {
+      every version in record.versions { result.has(version) }
+    }
+  }
+
+  checkpoint = newest_checkpoint(records)
+  named = named_serials(records, homes)
+  var versions = List<Version>()
+  for serial, record in records.by_serial {
+    if is_after(serial, checkpoint) and (record.is_whole() or named.has(serial)) {
+      versions.extend(record.versions)
+    }
+  }
+
+  versions
+}
+
+fn newest_lost(records: Records, homes: [Version]) -> Serial? {
+  claim if result is some(serial) { is_lost(serial, records, homes) }
+  claim every serial: Serial {
+    if is_lost(serial, records, homes) { result is some(newest) and serial <= newest }
+  }
+
+  checkpoint = newest_checkpoint(records)
+  named = named_serials(records, homes).keys()
+  named.filter(serial => is_after(serial, checkpoint) and not has_whole(records, serial)).max()
+}
+
+fn newest_checkpoint(records: Records) -> Serial? {
+  claim every serial: Serial { is_after(serial, result) == matters(serial, records) }
+
+  records.by_serial.values().filter(record => record.parent is none).map(it => it.serial).max()
+}
+
+fn named_serials(records: Records, homes: [Version]) -> Set<Serial> {
+  claim every serial: Serial { result.has(serial) == is_named(serial, records, homes) }
+
+  var named = Set<Serial>()
+  for home in homes { _ = named.add(home.serial) }
+  for _, record in records.by_serial {
+    if record.parent is some(parent) { _ = named.add(parent) }
+  }
+
+  named
+}
+
+fn is_after(serial: Serial, checkpoint: Serial?) -> Bool {
+  some(newest) = checkpoint else return true
+  serial > newest
+}
+
+fn has_whole(records: Records, serial: Serial) -> Bool {
+  records.by_serial.get(serial) is some(record) and record.is_whole()
+}
+
+spec fn matters(serial: Serial, records: Records) -> Bool {
+  every _, record in records.by_serial {
+    if record.parent is none { record.serial < serial }
+  }
+}
+
+spec fn is_named(serial: Serial, records: Records, homes: [Version]) -> Bool {
+  any _, record in records.by_serial { record.parent == serial }
+    or any home in homes { home.serial == serial }
+}
+
+spec fn counts(record: Record, records: Records, homes: [Version]) -> Bool {
+  matters(record.serial, records)
+    and (record.addresses.size == record.size or is_named(record.serial, records, homes))
+}
+
+spec fn is_lost(serial: Serial, records: Records, homes: [Version]) -> Bool {
+  matters(serial, records)
+    and is_named(serial, records, homes)
+    and not (records.by_serial.get(serial) is some(record) and record.addresses.size == record.size)
+}
+
+spec fn has_at_least(pages: Map<PageNumber, Version>, version: Version) -> Bool {
+  pages.get(version.number) is some(kept) and kept.serial >= version.serial
+}
