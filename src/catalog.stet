@@ -116,8 +116,10 @@ fn Draft.take_out(edit self, number: PageNumber, index: Int) {
 
 // The page that's this far past the one that the label hashes to.
 fn page_for(pager: Pager, label: Str, distance: Size) -> PageNumber {
-  u16((Int(fnv.hash_32(label)) + distance) % pager.page_count())
+  u16((first_page(label, pager.page_count()) + distance) % pager.page_count())
 }
+
+pub fn first_page(label: Str, page_count: Size) -> Size { Int(fnv.hash_32(label)) % page_count }
 
 fn read_bucket(edit pager: Pager, number: PageNumber) -> Bucket {
   bucket.decode(pager.read(number)) else fail Damage.bad_page(number)
