@@ -48,6 +48,7 @@ Each is written `floppy IMAGE COMMAND`. A place on the disk is printed as `track
 | `run SCRIPT` | Carries out a script, or standard input for `-` |
 | `report SCRIPT` | Times a script on copies of the catalog, and leaves the image alone |
 | `scratch TRACK:SECTOR...` | Fills those sectors with zeros, to rehearse damage. It does no recovery |
+| `check` | Reads every sector, and says which are bad, what's lost and how many disks are left |
 
 Every word after `put`'s label is part of the description, even `--` or `-h`, and they're joined by
 single spaces. For a label that looks like an option, write `put -- -A text`.

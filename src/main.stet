@@ -20,6 +20,7 @@ import ./scratch { BadPlace }
 import ./script { BadLine, Step }
 import ./session { Stopped }
 import ./spares { Spares }
+import ./survey { Survey }
 import ./wording
 
 // These make the pager's claims cover every sector that's changed, and every spare that's held or
@@ -43,8 +44,9 @@ claim never uses Spares.hold except [Pager.write_spare]
 claim never uses Spares.release_all_but except [Pager.write_checkpoint]
 
 // The head and the clock move for each read and write, and otherwise only time passes, while idle.
-// A plan moves its own copy of the drive.
-claim never uses Medium.read except [mount.read_bytes, Medium.refresh, scratch.wipe]
+// A plan moves its own copy of the drive. Scratching and surveying have no drive.
+claim never uses Medium.read except [mount.read_bytes, Medium.refresh, scratch.wipe, Survey.new]
+claim never uses Survey.new except [examine]
 claim never uses Drive.new except [mount.recover]
 claim never uses Drive.pass_over except [mount.read_bytes, Pager.write, Drive.plan_pass]
 claim never uses Drive.rest_until except [Pager.idle]
@@ -67,6 +69,7 @@ type CommandOf<Label, Description, Script> =
   | run(script: Script, Run)  // carry out a script, and print where each commit went
   | report(script: Script)  // time a script against fixed journals, changing nothing
   | scratch(places: Words)  // fill the sector at each TRACK:SECTOR with zeros, as damage
+  | check  // read every sector, and say what's damaged and how many disks are left
 
 type Words = List<Text> where it.size > 0
 
@@ -92,6 +95,9 @@ Options is cli.Cli { image as "IMAGE", command as "COMMAND" }
 // The script's step on this line was done, and no later one.
 data OutputLost { line: Int, error: io.Error }
 
+// A page or a record is lost, as the output has already said.
+data Loss {}
+
 const exit_refused: u8 = 1
 const exit_unusable: u8 = 2
 const exit_damaged: u8 = 3
@@ -113,6 +119,7 @@ fn main() -> u8 {
       NotAnImage(_) => io.report(exit_unusable, "floppy: the file isn't a whole floppy image")
       Vanished(_) => io.report(exit_unusable, "floppy: an earlier write wasn't saved, so try again")
       Damage(damage) => io.report(exit_damaged, "floppy: the disk is damaged: {damage}")
+      Loss(_) => exit_damaged
       PowerLost(_) => io.report(exit_power_lost, "floppy: the drive lost power during a write")
     }
   }
@@ -143,6 +150,7 @@ fn run(path: Path, command: Command) {
     :run(file, options) => run_script(path, read_script(file), options)
     :report(file) => print_report(path, read_script(file))
     :scratch(places) => scratch_places(path, places)
+    :check => check(path)
   }
 }
 
@@ -247,4 +255,28 @@ fn scratch_places(path: Path, places: [Text]) {
   positions = scratch.positions_of(places, disk.layout().shape)
   with Medium = disk { scratch.wipe(positions) }
   Console.print("scratched {positions.size.with_noun("sector", "sectors")}")
+}
+
+fn check(path: Path) {
+  claim never uses files except [examine]
+
+  (_, found) = examine(path)
+  print_survey(found, "found")
+}
+
+// The image is closed by the time that this returns, so that writers aren't kept waiting.
+fn examine(path: Path) -> (Layout, Survey) {
+  claim io.open_to_write never called and io.File.write_at never called
+
+  disk = image.open(path, :read_only)
+  disk_layout = disk.layout()
+  with Medium = take disk { (disk_layout, Survey(disk_layout)) }
+}
+
+fn print_survey(found: Survey, verb: Str) {
+  claim fails == found.has_loss()
+
+  for line in wording.damage(found) { Console.print(line) }
+  Console.print("{verb} {found.disk_count().with_noun("disk", "disks")}")
+  if found.has_loss() { fail Loss {} }
 }

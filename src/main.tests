@@ -137,6 +137,7 @@ table Concurrent | arguments: Str {
   remove         | "d remove A"
   sweep          | "d sweep"
   list           | "d list"
+  check          | "d check"
 }
 
 test "two commands at once act as if one ran after the other" (
@@ -491,4 +492,53 @@ test "scratch takes its turn as a writer" with scenarios {
   other = each(Concurrent.all).arguments
   (first, second) = each(("d scratch 1:1 3:3", other), (other, "d scratch 1:1 3:3"))
   with_disk(() => check_concurrent(first, second))
+}
+
+test "check counts the disks of a healthy image" with scenarios {
+  with_disk(() => {
+    expect output_of("d check") == "found 2 disks\n"
+    _ = output_of("d remove A")
+    expect output_of("d check") == "found 1 disk\n"
+    _ = output_of("d remove B")
+    expect output_of("d check") == "found 0 disks\n"
+  })
+}
+
+// The checkpoint is at 0:0. A is on page 6 and in commit 1 at 2:2, and B is on page 0 and in commit
+// 2 at 1:1.
+table Rehearsal | places: Str | exit_code: Int | bad_spares: Int | lines: Str {
+  away_home     | "0:1"       | 0              | 0               | "bad home at 0:1, but page 0 is in the journal\nfound 2 disks"
+  only_home     | "0:2"       | 3              | 0               | "bad home at 0:2, so page 1 is lost\nfound 2 disks"
+  last_commit   | "1:1"       | 0              | 1               | "bad spare at 1:1\nfound 1 disk"
+  both_copies   | "1:1 0:1"   | 3              | 1
+    | "bad home at 0:1, so page 0 is lost\nbad spare at 1:1\nfound 1 disk"
+  hole          | "2:2"       | 3              | 1
+    | "bad spare at 2:2\nrecord 1 is lost, so changes up to it may be missing\nfound 1 disk"
+  checkpoint    | "0:0"       | 3              | 1
+    | "bad spare at 0:0\nrecord 0 is lost, so changes up to it may be missing\nfound 2 disks"
+}
+
+fn Rehearsal.outcome(self) -> CommandResult {
+  stderr = warning.repeat(@bad_spares)
+  CommandResult { exit_code: @exit_code, stdout: "{@lines}\n", stderr }
+}
+
+test "check reports each kind of damage, and changes nothing" with scenarios {
+  rehearsal = each(Rehearsal.all)
+  with_disk(() => {
+    _ = output_of("d scratch {rehearsal.places}")
+    before = image_bytes()
+    expect run_command("d check") == rehearsal.outcome()
+    expect image_bytes() == before
+  })
+}
+
+test "a file that isn't a whole image can't be scratched or checked" with scenarios {
+  command = each("d scratch 0:0", "d check")
+  with_disk(() => {
+    cut_short = copy image_bytes()[..each(0, 512, 29 * 512 - 1)]
+    write_file("d", cut_short)
+    expect run_command(command) == failure(2, "the file isn't a whole floppy image")
+    expect image_bytes() == cut_short
+  })
 }

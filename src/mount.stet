@@ -110,7 +110,7 @@ pub fn recover(layout: Layout) -> Mount {
 }
 
 // A last commit that went bad can't be told from one that a power cut tore, so both are dropped.
-fn warn(unreadable: Int) {
+pub fn warn(unreadable: Int) {
   noun = if unreadable == 1 { "spare" } else { "spares" }
   Log.line("floppy: {unreadable} {noun} can't be read, so the latest changes may be missing")
 }

@@ -112,16 +112,7 @@ pub fn Records.new(scan: Scan) -> Records {
       }
     }
 
-    found = match contents {
-      :checkpoint(serial) => Record { serial, parent: none, size: 1 }
-      :entry(entry) => Record {
-        serial: entry.version.serial,
-        parent: entry.parent,
-        size: entry.commit_size,
-      }
-      :unused | :home(_) => continue
-    }
-
+    found = record_of(contents) else continue
     edit record = by_serial.get_or_insert(found.serial, found)
     if record.parent != found.parent or record.size != found.size {
       fail Damage.bad_record(found.serial)
@@ -132,6 +123,19 @@ pub fn Records.new(scan: Scan) -> Records {
   }
 
   Records { by_serial }
+}
+
+// The record that a sector says it's part of, with none of its sectors yet.
+pub fn record_of(contents: Contents) -> Record? {
+  match contents {
+    :checkpoint(serial) => Record { serial, parent: none, size: 1 }
+    :entry(entry) => Record {
+      serial: entry.version.serial,
+      parent: entry.parent,
+      size: entry.commit_size,
+    }
+    :unused | :home(_) => none
+  }
 }
 
 // The record with the highest serial, whole or not.

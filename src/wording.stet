@@ -2,6 +2,7 @@
 import ./drive { Address, Micros }
 import ./pager { Receipt, Sweep }
 import ./session { Outcome }
+import ./survey { Survey }
 
 // In milliseconds, to the nearest tenth.
 pub fn time(micros: Micros) -> Text {
@@ -34,6 +35,28 @@ pub fn sweep(done: Sweep) -> Text {
   carried = "swept {done.carried.with_noun("page", "pages")} home in {time(done.elapsed_us)}"
   if done.checkpoint is some(address) { return "{carried}, checkpoint at {places([address])}" }
   if done.left > 0 { "{carried}, {done.left} still away" } else { carried }
+}
+
+// A line for each bad sector, in order of place, and then one for the newest lost record.
+pub fn damage(found: Survey) -> List<Text> {
+  var bad = found.bad_spares.map(address => (address, "bad spare at {places([address])}"))
+  for home in found.bad_homes {
+    fate = if home.is_lost {
+      "so page {home.number} is lost"
+    } else {
+      "but page {home.number} is in the journal"
+    }
+
+    bad.push((home.address, "bad home at {places([home.address])}, {fate}"))
+  }
+
+  bad.sort_by(((address, _)) => (address.track, address.sector))
+  var lines = bad.map(((_, line)) => line)
+  if found.lost_record is some(serial) {
+    lines.push("record {serial} is lost, so changes up to it may be missing")
+  }
+
+  lines
 }
 
 test time {

@@ -1,0 +1,123 @@
+// Reads every sector of a disk, however damaged, and finds what's bad and what's left.
+import ./bucket { Bucket }
+import ./drive { Address }
+import ./layout { Layout }
+import ./medium { Medium }
+import ./mount
+import ./rebuild
+import ./recovery { Records, Scan }
+import ./remains { Remains }
+import ./sector { Contents, PageNumber, Serial, Version }
+
+pub type Survey {
+  pub readonly bad_spares: List<Address>,
+  pub readonly bad_homes: List<BadHome>,
+  pub readonly lost_record: Serial?,   // the newest, if there are several
+  pub readonly buckets: List<Bucket>,  // a sound catalog of what's left, page by page
+}
+
+pub data BadHome { address: Address, number: PageNumber, is_lost: Bool }
+
+pub fn Survey.new(layout: Layout) -> Survey {
+  claim never uses Medium except [Medium.read]
+  claim if succeeds { Log.line.calls.size == min(result.bad_spares.size, 1) }
+
+  // What the rules find is passed on, and no page goes missing without a word.
+  claim if succeeds {
+    any Remains.new(_, _) returned remains {
+      result.lost_record == remains.lost_record and every number: PageNumber {
+        if number < layout.homes.size { remains.pages.has(number) or result.has_loss() }
+      }
+    }
+  }
+
+  scan = read_spares(layout)
+  homes = read_homes(layout)
+  remains = Remains(Records(scan), homes.values())
+  bad_homes = find_bad_homes(layout, homes, remains)
+  bad_spares = layout.spares.filter(address => not scan.has(address))
+  if not bad_spares.is_empty() { mount.warn(bad_spares.size) }
+  buckets = rebuild.buckets(remains.pages.values(), layout.homes.size)
+  Survey { bad_spares, bad_homes, lost_record: remains.lost_record, buckets }
+}
+
+pub fn Survey.has_loss(self) -> Bool {
+  @lost_record is not none or @bad_homes.any(home => home.is_lost)
+}
+
+pub fn Survey.disk_count(self) -> Int { @buckets.sum(page => page.items.size) }
+
+// Leaves out the spares that are torn or damaged, or hold what no pager would have put there.
+fn read_spares(layout: Layout) -> Scan {
+  var scan = Map<Address, Contents>()
+  for address in layout.spares {
+    contents = read(layout, address) else continue
+    if contents is :home(_) { continue }
+    if contents is :entry(entry) and not is_catalog_page(layout, entry.version) { continue }
+    scan[address] = contents
+  }
+
+  without_disputes(scan)
+}
+
+// If two sectors disagree about their record, nothing says which is right, so its sectors all go.
+fn without_disputes(take scan: Scan) -> Scan {
+  var first = Map<Serial, (Serial?, Int)>(), disputed = Set<Serial>()
+  for _, contents in scan {
+    record = recovery.record_of(contents) else continue
+    header = (record.parent, record.size)
+    if first.get_or_insert(record.serial, header) != header { _ = disputed.add(record.serial) }
+  }
+
+  scan.retain((_, contents) => {
+    not (recovery.record_of(contents) is some(record) and disputed.has(record.serial))
+  })
+
+  scan
+}
+
+fn read_homes(layout: Layout) -> Map<PageNumber, Version> {
+  claim if succeeds {
+    every number, version in result { version.number == number }
+  }
+
+  var homes = Map<PageNumber, Version>()
+  for number, address in layout.homes {
+    some(:home(version)) = read(layout, address) else continue
+    if version.number == number and is_catalog_page(layout, version) {
+      homes[version.number] = version
+    }
+  }
+
+  homes
+}
+
+fn find_bad_homes(
+  layout: Layout,
+  homes: Map<PageNumber, Version>,
+  remains: Remains,
+) -> List<BadHome> {
+  claim every number: PageNumber {
+    if number < layout.homes.size {
+      homes.has(number) or remains.pages.has(number) or any home in result { home.is_lost }
+    }
+  }
+
+  var bad = List<BadHome>()
+  for at, address in layout.homes {
+    number = u16(at)
+    if homes.has(number) { continue }
+    bad.push(BadHome { address, number, is_lost: not remains.pages.has(number) })
+  }
+
+  bad
+}
+
+fn is_catalog_page(layout: Layout, version: Version) -> Bool {
+  version.number < layout.homes.size and bucket.decode(version.page) is not none
+}
+
+// A survey isn't timed, so it has no drive.
+fn read(layout: Layout, address: Address) -> Contents? {
+  sector.decode(Medium.read(layout.shape.position(address)), address)
+}
