@@ -49,6 +49,7 @@ Each is written `floppy IMAGE COMMAND`. A place on the disk is printed as `track
 | `report SCRIPT` | Times a script on copies of the catalog, and leaves the image alone |
 | `scratch TRACK:SECTOR...` | Fills those sectors with zeros, to rehearse damage. It does no recovery |
 | `check` | Reads every sector, and says which are bad, what's lost and how many disks are left |
+| `salvage NEW` | Does the same, and saves those disks in a new image |
 
 Every word after `put`'s label is part of the description, even `--` or `-h`, and they're joined by
 single spaces. For a label that looks like an option, write `put -- -A text`.

@@ -52,13 +52,13 @@ claim never uses Drive.pass_over except [mount.read_bytes, Pager.write, Drive.pl
 claim never uses Drive.rest_until except [Pager.idle]
 
 // Keeps a catalog of disks on a simulated floppy, which commits wherever its head is.
-data Usage { image: Text, command: CommandOf<Text, Words, Text> }
+data Usage { image: Text, command: CommandOf<Text, Words, Text, Text> }
 
 // The same command line, with its files, and with the words after put's label as they were typed.
 data Options { image: cli.File, command: Command }
-type Command = CommandOf<cli.AnyText, cli.Rest, cli.FileOrDash>
+type Command = CommandOf<cli.AnyText, cli.Rest, cli.FileOrDash, cli.File>
 
-type CommandOf<Label, Description, Script> =
+type CommandOf<Label, Description, Script, New> =
   | format(Format)  // make a new image, with an empty catalog
   | put(label: Label, description: Description)  // add a disk, or change its description
   | remove(label: Text)  // take a disk out of the catalog
@@ -68,8 +68,9 @@ type CommandOf<Label, Description, Script> =
   | inspect  // show the commits that recovery finds, and a map of the disk
   | run(script: Script, Run)  // carry out a script, and print where each commit went
   | report(script: Script)  // time a script against fixed journals, changing nothing
-  | scratch(places: Words)  // fill the sector at each TRACK:SECTOR with zeros, as damage
+  | scratch(place: Words)  // fill the sector at each TRACK:SECTOR with zeros, as damage
   | check  // read every sector, and say what's damaged and how many disks are left
+  | salvage(new: New)  // check the disk, and save what's left in a new image
 
 type Words = List<Text> where it.size > 0
 
@@ -151,6 +152,7 @@ fn run(path: Path, command: Command) {
     :report(file) => print_report(path, read_script(file))
     :scratch(places) => scratch_places(path, places)
     :check => check(path)
+    :salvage(file) => salvage(path, file.path())
   }
 }
 
@@ -262,6 +264,17 @@ fn check(path: Path) {
 
   (_, found) = examine(path)
   print_survey(found, "found")
+}
+
+fn salvage(path: Path, new_path: Path) {
+  // All that it writes is one new file, and it prints nothing until that has been saved.
+  claim never uses files except [examine, io.save_new]
+  claim before Console.print(_) { io.save_new returned _ }
+
+  (disk_layout, found) = examine(path)
+  pages = found.buckets.map(page => bucket.encode(page))
+  image.create(new_path, disk_layout.shape, mount.format(disk_layout, pages))
+  print_survey(found, "saved")
 }
 
 // The image is closed by the time that this returns, so that writers aren't kept waiting.

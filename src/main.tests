@@ -533,12 +533,105 @@ test "check reports each kind of damage, and changes nothing" with scenarios {
   })
 }
 
-test "a file that isn't a whole image can't be scratched or checked" with scenarios {
-  command = each("d scratch 0:0", "d check")
+test "a file that isn't a whole image can't be scratched, checked or salvaged" with scenarios {
+  command = each("d scratch 0:0", "d check", "d salvage e")
   with_disk(() => {
     cut_short = copy image_bytes()[..each(0, 512, 29 * 512 - 1)]
     write_file("d", cut_short)
     expect run_command(command) == failure(2, "the file isn't a whole floppy image")
-    expect image_bytes() == cut_short
+    expect image_bytes() == cut_short and read_file_bytes("e") is none
+  })
+}
+
+test "salvage reports what check does, and saves a healthy disk of the same shape" with scenarios {
+  rehearsal = each(Rehearsal.all)
+  with_disk(() => {
+    _ = output_of("d scratch {rehearsal.places}")
+    before = image_bytes()
+    checked = rehearsal.outcome()
+    expect run_command("d salvage e")
+      == CommandResult { ..checked, stdout: checked.stdout.replace("found", "saved") }
+    expect image_bytes() == before
+    expect read_file_bytes("e") is some(saved) and saved[..512] == before[..512]
+    expect output_of("e check") == "{rehearsal.lines.cut_last('\n').1 else ""}\n"
+    expect output_of("e inspect").contains("pages away: 0, free spares: 6 of 7")
+  })
+}
+
+test "salvage replaces no file, and prints nothing if it can't save" with scenarios {
+  with_disk(() => {
+    _ = output_of("d scratch 0:2")
+    write_file("e", "notes")
+    before = image_bytes()
+    expect run_command("d salvage e") == failure(2, "\"e\": it already exists")
+    expect run_command("d salvage d") == failure(2, "\"d\": it already exists")
+    expect run_command("d salvage no/e") == failure(2, "\"no/e\": no such file or folder")
+    expect image_bytes() == before and read_file_bytes("e") == "notes".bytes
+
+    set_disk_fault(each(:error, :full))
+    outcome = run_command("d salvage f")
+    expect outcome.exit_code == 2 and outcome.stdout == "" and read_file_bytes("f") is none
+  })
+}
+
+test "whatever fails, a salvage happens whole or not at all" with scenarios {
+  with_disk(() => {
+    _ = output_of("d scratch 1:1")
+    check_all_or_nothing("d salvage e", reads: ["d list", "e list"])
+  })
+}
+
+test "a salvage acts as if it ran before or after any other command" with scenarios {
+  other = each("d put C Myst", "d sweep", "d scratch 1:1 0:1", "d salvage e", "e format --tracks 2")
+  (first, second) = each(("d salvage e", other), (other, "d salvage e"))
+  with_disk(() => check_concurrent(first, second, reads: ["d check", "e list"]))
+}
+
+// A description that's long enough for two of them not to fit in a page.
+fn boxed_set(title: Str) -> Text {
+  "{title}: {List.filled_by(17, i => "disk {i + 1} of 20").join(", ")}"
+}
+
+test "a rescue after a power cut, with a lost page and a lost record" with scenarios {
+  (lotus, wp51) = ("LOTUS {boxed_set("Lotus")}", "WP51 {boxed_set("WordPerfect")}")
+  (pkzip, dune) = ("PKZIP {boxed_set("Archives")}", "DUNE {boxed_set("Dune")}")
+  script = "begin\nput {lotus}\nput {wp51}\nput {pkzip}\n"
+    + "put DUNE Dune\nput DOOM Doom\nput TETRIS Tetris\ncommit\nidle 5000\n"
+    + "begin\nput {dune}\nput TETRIS Tetris, lent out\ncommit\nput KEEN Commander Keen\n"
+    + "begin\nput ZORK Zork\nremove DOOM\ncommit\n"
+
+  scenarios.run(main, autostart: false, () => {
+    expect output_of("d format --tracks 4 --sectors 6 --spares 2")
+      == "formatted 16 pages and 8 spares\n"
+    cut = run_command("d run - --cut-power-after 16", input: script)
+    expect cut.exit_code == 4
+    expect cut.stdout == """
+      commit 1: wrote 2:2 2:5 0:3 1:1 1:4 in 177.8 ms
+      idle: swept 5 pages home in 322.2 ms, checkpoint at 3:3
+      commit 3: wrote 2:2 2:5 0:3 in 100.0 ms
+      commit 4: wrote 0:0 in 22.2 ms
+
+      """
+    expect warned_output_of("d check") == "bad spare at 1:1\nfound 7 disks\n"
+    expect output_of("d scratch 3:1 2:2 0:3 0:4 3:1") == "scratched 4 sectors\n"
+
+    rescue = run_command("d salvage e")
+    expect rescue.exit_code == 3 and rescue.stderr == warning.replace("1 spare", "3 spares")
+    expect rescue.stdout == """
+      bad spare at 0:3
+      bad home at 0:4, but page 2 is in the journal
+      bad spare at 1:1
+      bad spare at 2:2
+      bad home at 3:1, so page 12 is lost
+      record 3 is lost, so changes up to it may be missing
+      saved 6 disks
+
+      """
+    again = run_command("d salvage e")
+    expect again.exit_code == 2 and again.stdout == ""
+    expect output_of("e list")
+      == "DOOM Doom\n{dune}\nKEEN Commander Keen\n{pkzip}\nTETRIS Tetris\n{wp51}\n"
+    expect output_of("e run -", input: "get WP51\nget DUNE\nget LOTUS\n")
+      == "found {wp51}\nfound {dune}\nno disk LOTUS\n"
   })
 }
