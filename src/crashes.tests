@@ -10,7 +10,7 @@ import ./pager { Pager, Vanished }
 import ./recovery { Damage }
 import ./sector { Page, PageNumber, Sector, page_size, sector_size }
 
-type FailingMedium {
+pub data FailingMedium {
   layout: Layout,
   rng: random.Rng,
   cached: List<Sector>,  // what reads see
@@ -20,7 +20,7 @@ type FailingMedium {
   is_forgetful: Bool = false,  // whether it drops from its cache what a failed sync gave up on
 }
 
-fn FailingMedium.new(layout: Layout, seed: u32) -> FailingMedium {
+pub fn FailingMedium.new(layout: Layout, seed: u32) -> FailingMedium {
   sectors = blank_disk(layout).sectors
   FailingMedium { layout, rng: random.stream(seed, 1), cached: sectors, saved: sectors }
 }
@@ -31,7 +31,7 @@ fn FailingMedium.count_operation(edit self) {
   @operations_left = left - 1
 }
 
-FailingMedium is Medium {
+pub FailingMedium is Medium {
   fn read(edit self, position: Size) -> Sector {
     if @is_forgetful and @unsynced.all(write => write.0 != position) and @rng.chance(0.3) {
       @cached[position] = @saved[position]
@@ -95,7 +95,7 @@ fn FailingMedium.abandon_writes(edit self) {
   @unsynced.clear()
 }
 
-fn FailingMedium.cut_power(edit self) {
+pub fn FailingMedium.cut_power(edit self) {
   @abandon_writes()
   @cached = @saved
 }

@@ -1,0 +1,197 @@
+// Surveys disks that have been through crashes and damage. What's found has to agree with a slow
+// model of the rules, and with what was really committed.
+import io
+import random
+import ./bucket { Item }
+import ./catalog { Change, Refusal }
+import ./crashes { FailingMedium }
+import ./disks { random_shape, small_layout }
+import ./drive { Address }
+import ./layout { Layout }
+import ./medium { Medium, Memory }
+import ./mount
+import ./pager { Pager, TooLarge }
+import ./recovery { Damage }
+import ./sector { Entry, Sector, Serial, Version }
+import ./survey { Survey }
+import ./wording
+
+data Findings { lines: List<Text>, items: List<Item>, has_loss: Bool }
+
+// What a disk's readable sectors hold.
+data Readable {
+  checkpoints: List<Serial> = [],
+  entries: List<Entry> = [],
+  homes: List<Version> = [],
+}
+
+fn Readable.matters(self, serial: Serial) -> Bool { @checkpoints.all(other => other < serial) }
+
+fn Readable.is_whole(self, serial: Serial) -> Bool {
+  parts = @entries.filter(entry => entry.version.serial == serial)
+  parts.any(entry => entry.commit_size == parts.size)
+}
+
+fn Readable.names(self) -> List<Serial> {
+  @entries.map(entry => entry.parent) + @homes.map(home => home.serial)
+}
+
+fn Readable.counts(self, serial: Serial) -> Bool {
+  @matters(serial) and (@is_whole(serial) or @names().has(serial))
+}
+
+// The rules of `check`, as its ticket words them.
+fn model(layout: Layout, sectors: [Sector]) -> Findings {
+  var readable = Readable {}, bad = List<Address>()
+  for position, address in layout.shape.addresses() {
+    match sector.decode(sectors[position], address) {
+      none => bad.push(address)
+      some(:checkpoint(serial)) => readable.checkpoints.push(serial)
+      some(:entry(entry)) => readable.entries.push(entry)
+      some(:home(version)) => readable.homes.push(version)
+      some(:unused) => {}
+    }
+  }
+
+  versions = readable.homes + readable.entries
+    .map(entry => entry.version)
+    .filter(version => readable.counts(version.serial))
+  var items = Map<Text, Item>()
+  for version in versions.sorted_by(version => version.serial) {
+    if versions.any(it => it.number == version.number and it.serial > version.serial) { continue }
+    for item in (bucket.decode(version.page) else panic("no bucket")).items {
+      items[item.label] = item
+    }
+  }
+
+  var lines = bad.map(address => {
+    place = "{address.track}:{address.sector}"
+    some(page) = layout.homes.find(address) else return "bad spare at {place}"
+    if versions.any(version => version.number == page) {
+      "bad home at {place}, but page {page} is in the journal"
+    } else {
+      "bad home at {place}, so page {page} is lost"
+    }
+  })
+
+  lost =
+    readable.names().filter(serial => readable.matters(serial) and not readable.is_whole(serial))
+  if lost.max() is some(serial) {
+    lines.push("record {serial} is lost, so changes up to it may be missing")
+  }
+
+  Findings {
+    lines,
+    items: items.values().sorted_by(item => item.label[..]),
+    has_loss: lines.any(line => line.contains("is lost")),
+  }
+}
+
+// Each description is used only once, so one from a torn commit is never among `committed`.
+data History { committed: List<Item> = [], puts: Int = 0 }
+
+// Commits and idles until the medium fails. The items vary in size, so they overflow and move.
+fn History.work(edit self, edit pager: Pager, edit rng: random.Rng) {
+  @committed.extend(catalog.list(edit pager))
+  timing = copy pager.layout.shape.timing
+  for _ in 0..30 {
+    if rng.chance(0.2) {
+      _ = pager.idle(rng.below(4 * (timing.sectors * timing.sector_us + timing.settle_us)))
+    }
+
+    var changes = List<Change>(), added = List<Item>()
+    for label in Set.of(List.filled_by(rng.between(1, 3), _ => "d{rng.below(20)}")) {
+      @puts += 1
+      item = Item(label, "{@puts}{"x".repeat(rng.below(400))}")
+      if rng.chance(0.15) {
+        changes.push(:remove(label))
+      } else {
+        changes.push(:put(item))
+        added.push(item)
+      }
+    }
+
+    _ = catalog.apply(edit pager, changes) catch Refusal(_) | TooLarge(_) { continue }
+    @committed.extend(added)
+  }
+}
+
+// Returns what `list` prints, or none if it refuses the disk.
+fn listed(layout: Layout, sectors: [Sector]) -> List<Item>? {
+  with Medium = Memory { sectors } {
+    {
+      var pager = Pager.open(layout, :read_only)
+      catalog.list(edit pager)
+    } catch Damage(_) {
+      return none
+    }
+  }
+}
+
+fn check_rescue(layout: Layout, sectors: [Sector], latest: [Item], committed: [Item]) {
+  found = with Medium = Memory { sectors } { Survey(layout) }
+  pages = found.buckets.map(page => bucket.encode(page))
+  saved = with Medium = Memory { sectors: mount.format(layout, pages) } {
+    var pager = Pager.open(layout)
+    items = catalog.list(edit pager)
+    for item in items { expect catalog.get(edit pager, item.label) == item }
+    items
+  }
+
+  expect found.disk_count() == saved.size
+  expect Findings { lines: wording.damage(found), items: saved, has_loss: found.has_loss() }
+    == model(layout, sectors)
+
+  // No loss is hidden, and nothing is made up.
+  expect found.has_loss() or not found.bad_spares.is_empty() or saved == latest
+  expect saved.all(item => committed.has(item))
+}
+
+fn rescue_repeatedly(layout: Layout, seed: u32) {
+  var rng = random.new(seed), medium = FailingMedium(layout, seed), history = History {}
+  for _ in 0..12 {
+    medium.operations_left = rng.below(25)
+    with Medium = edit medium {
+      {
+        var pager = Pager.open(layout)
+        history.work(edit pager, edit rng)
+      } catch io.Error(_) {}
+    }
+
+    if rng.chance(0.6) { medium.cut_power() }
+    latest = listed(layout, medium.cached) else panic("a crash did damage")
+    committed = history.committed + latest
+
+    // What a crash leaves is no loss.
+    found = with Medium = Memory { sectors: medium.cached } { Survey(layout) }
+    expect not found.has_loss()
+    expect found.buckets.flat_map(page => page.items).sorted_by(item => item.label[..]) == latest
+
+    for _ in 0..4 {
+      var damaged = copy medium.cached
+      for _ in 0..[1, 2, 4, damaged.size][rng.below(4)] {
+        places = if rng.chance(0.5) { layout.spares } else { layout.homes }
+        damaged[layout.shape.position(places[rng.below(places.size)])] = sector.wiped
+      }
+
+      check_rescue(layout, damaged, latest, committed)
+    }
+
+    // Sometimes a spare goes bad for good, and the disk stays in use if recovery accepts it.
+    var worn = copy medium.cached
+    position = layout.shape.position(layout.spares[rng.below(layout.spares.size)])
+    worn[position] = sector.wiped
+    if rng.chance(0.3) and listed(layout, worn) is not none {
+      history.committed = committed
+      medium.cached = worn
+      medium.saved = worn
+      medium.unsynced.clear()
+    }
+  }
+}
+
+test "after crashes and damage, salvage follows its rules and hides no loss" (seed: u32) {
+  var rng = random.new(seed)
+  rescue_repeatedly(small_layout(), seed)
+  rescue_repeatedly(Layout(random_shape(edit rng), :scattered), seed)
+}
