@@ -46,7 +46,8 @@
   before it stand. A `get` of a missing label doesn't stop it.
 - `run` writes out each step's line before it starts the next, so after a kill at most one commit is
   missing from its output. If it can't write, it stops, names the step and exits with 2. The other
-  commands finish their work first, and exit with 101, or with 141 for a closed pipe.
+  commands finish their work first, and exit with 101, or with 141 for a closed pipe. If `check` or
+  `salvage` found a loss, it exits with 3 in place of 101.
 - A script's idle time can add up to 10^15 ms, so that the drive's clock can't overflow.
 - A report tries two fixed journals, at the disk's edge and in its middle. Each has as many sectors
   as the scattered one, and also takes whichever of them is reachable soonest, so only the placement
@@ -82,6 +83,9 @@
 - If the computer can't read the image's file, `check` and `salvage` exit with 2, as the others do.
 - `salvage` leaves each disk on the page where it was found, and a lost page is empty. The new
   image's serials start again from 0.
+- `salvage` saves as `format` does, by renaming a hidden file beside the new image. A kill or a power
+  cut may leave that hidden file. If just the last sync of the folder fails, it exits with 2, and the
+  whole image may be there.
 - Runs on one image take turns, apart from those that only read it. A script keeps its turn while
   it waits for its output to be read.
 - The computer's own disk is trusted not to change, in a power cut, bytes that a write left the same,

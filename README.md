@@ -59,19 +59,72 @@ and `commit` are one commit, and any other change is its own. A line that starts
 comment. One byte order mark at the very start is skipped.
 
 The exit code is 1 if a label is missing or there's no room, 2 for a bad argument, script or file, 3
-for a damaged disk, and 4 after `--cut-power-after` has cut the power. NOTES.md says what happens if
-a write fails or output is lost.
+for a damaged disk, and 4 after `--cut-power-after` has cut the power. `check` and `salvage` only
+exit with 3 if a page or a record is lost. NOTES.md says what happens if a write fails or output is
+lost.
 
 ## If the last commit goes bad
 A bad sector in the last commit looks just like a power cut, so recovery drops that commit, even
 though it was reported. The same goes for any number of commits at the end, if every sector of the
 later ones goes bad too. If one of their pages has already gone home, the disk is reported as
-damaged instead. Each command that accepts a disk with unreadable spares says so on standard error,
-before it changes anything:
+damaged instead. Each command but `scratch` that accepts a disk with unreadable spares says so on
+standard error, before it changes anything:
 
     floppy: 1 spare can't be read, so the latest changes may be missing
 
 `put`, `remove`, `sweep` and `run` then make those spares free again, so the warning isn't repeated.
+
+## Rescuing a damaged disk
+Start with a new catalog, and damage one home and one commit:
+
+    $ ./floppy worn.img format
+    $ ./floppy worn.img run examples/evening.txt
+    $ ./floppy worn.img scratch 17:16 69:3
+    scratched 2 sectors
+    $ ./floppy worn.img list
+    floppy: the disk is damaged: the journal's record 22 can't be read
+
+`check` says what's lost. `salvage` says the same, and saves the rest in a new image with the same
+shape and timing. Neither changes the damaged one, and here both exit with 3.
+
+    $ ./floppy worn.img check
+    floppy: 1 spare can't be read, so the latest changes may be missing
+    bad home at 17:16, so page 269 is lost
+    bad spare at 69:3
+    record 22 is lost, so changes up to it may be missing
+    found 16 disks
+    $ ./floppy worn.img salvage rescued.img
+    ...
+    saved 16 disks
+
+The new image is an ordinary healthy disk. Go through its `list`, and put right what's wrong. Here
+GAME-05 was on the lost page, and the lost record had changed GAME-04's description:
+
+    $ ./floppy rescued.img get GAME-04
+    GAME-04 Prince of Persia
+    $ ./floppy rescued.img put GAME-04 Prince of Persia, bad sector in level 8
+    $ ./floppy rescued.img put GAME-05 SimCity
+    $ ./floppy rescued.img check
+    found 17 disks
+
+**Nothing can tell what a lost record held.** So the new image may then have part of a commit, an
+older description, or a disk that you had removed. Every description in it is still one that you
+committed for that label, and a commit that a power cut tore never comes back.
+
+If `salvage` exits with 0 and gives no warning, the new image has exactly the catalog that you last
+committed. But once a writer has warned you and dropped a last commit (above), that commit has left
+no trace, and `salvage` can't warn of it again.
+
+What's left is worked out like this:
+- Only records newer than every readable checkpoint matter, or all of them if none is readable.
+- Such a commit counts if it's whole, if any readable entry links to it, or if a home has its serial.
+  Its readable entries are used even if others are gone.
+- Each page is taken in its newest version, from its home or from a commit that counts. A page with
+  neither is lost. So a bad home costs nothing if its line says that the page is in the journal,
+  unless a record is lost too or a spare is bad.
+- A label that's then on two pages has its description from the newer.
+- A record that matters is lost if a link or a home names it and it isn't whole. Only the newest of
+  those gets a line.
 
 ## How it works
 - **The drive** (src/drive.stet) counts whole microseconds. A move takes a step for each track and
@@ -86,10 +139,15 @@ before it changes anything:
   can complete it. It clears one byte that every record needs, wipes the rest, and marks it
   unused.
 - **The catalog** (src/catalog.stet) is a hash table with a bucket in each page.
+- **Checking and salvaging** do no recovery. They read every sector (src/survey.stet), judge each
+  commit by itself (src/remains.stet), and mend the hash table without moving any disk to another
+  page, so that a full catalog always fits (src/rebuild.stet).
 
 ## What's proved
 These are about what one run does with the sectors that it reads. They don't say that recovery or a
-commit ever succeeds, or what a crash leaves for the next run. That's only tested.
+commit ever succeeds, or what a crash leaves for the next run. That's only tested. `scratch`,
+`check` and `salvage` have no pager or clock, so the rules for those don't cover them. In particular,
+`scratch` will write over a spare that's held.
 
 - **The soonest spare.** Each journal write takes a free spare that no other free spare could be
   reached before, under the timing model. Each read and write leaves the head on its track, and the
@@ -128,6 +186,18 @@ commit ever succeeds, or what a crash leaves for the next run. That's only teste
   tested.
 - Every kind of sector decodes to what was encoded, and no bytes can crash that decoder. That the
   checksum notices damage is only tested.
+- **Scratching** does no recovery, and writes nothing until all its places have been accepted. It
+  writes only to those sectors, fills each with zeros, and syncs. Turning a place into a sector is
+  only tested.
+- **Checking and salvaging** never open the image to write. `salvage` writes only by saving a new
+  file, and prints nothing on standard output until that has succeeded. Both log one line if they
+  find a bad spare, and otherwise none.
+- **What's left.** Of the records and homes that were read, each page is taken in its newest version
+  from its home or a commit that counts, and the lost record is the newest that the rules above
+  give. Part of a commit is only taken if a record is lost, and a page is only left out if it's
+  counted as a loss. Each label keeps its item from the newest page that has it. Each item that's
+  kept goes on the page where it was found, within the reach of its label's first page. Reading the
+  sectors, passing each step's answer to the next, the lines and the exit code are only tested.
 
 ## What's only tested
 - That reported commits are never lost, that others are whole or absent, that a torn one never comes
@@ -139,6 +209,11 @@ commit ever succeeds, or what a crash leaves for the next run. That's only teste
 - That one damaged sector is reported or does no harm, unless it's in the last commit (above).
 - That the head and the clock are right through a whole run, and how ties are broken. A slow model
   with its own head and clock follows the pager on many shapes of disk, with each kind of journal.
+- That salvage hides no loss, saves only descriptions that were committed, and brings back no torn
+  commit, and that its disks fit and can be found. On many shapes of disk, catalogs go through
+  crashes and then damage, and what's saved is compared with what was committed and with a slow model
+  of the rules. The real `salvage` is tried with a kill, a power loss and a failing disk, beside
+  other commands, and on the largest disk with every page full.
 - That `put` stores exactly the words that it's given.
 - The catalog, scripts, formatting a disk, the order of a sweep, and the report.
 

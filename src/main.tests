@@ -635,3 +635,26 @@ test "a rescue after a power cut, with a lost page and a lost record" with scena
       == "found {wp51}\nfound {dune}\nno disk LOTUS\n"
   })
 }
+
+test "the rescue that README.md shows" with scenarios {
+  scenarios.run(main, autostart: false, files: [("s", evening.utf8_lossy())], () => {
+    _ = output_of("d format")
+    _ = output_of("d run s")
+    whole = output_of("d list")
+    expect output_of("d scratch 17:16 69:3") == "scratched 2 sectors\n"
+    expect run_command("d list")
+      == failure(3, "the disk is damaged: the journal's record 22 can't be read")
+
+    lines = "bad home at 17:16, so page 269 is lost\nbad spare at 69:3\n"
+      + "record 22 is lost, so changes up to it may be missing\n"
+    for (command, verb) in [("d check", "found"), ("d salvage e", "saved")] {
+      expect run_command(command)
+        == CommandResult { exit_code: 3, stdout: "{lines}{verb} 16 disks\n", stderr: warning }
+    }
+
+    expect output_of("e get GAME-04") == "GAME-04 Prince of Persia\n"
+    _ = output_of("e put GAME-04 Prince of Persia, bad sector in level 8")
+    _ = output_of("e put GAME-05 SimCity")
+    expect output_of("e check") == "found 17 disks\n" and output_of("e list") == whole
+  })
+}
