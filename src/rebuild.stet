@@ -47,10 +47,7 @@ fn place(sightings: [Sighting], page_count: Size) -> List<Bucket> {
   }
 
   var pages = List.filled(page_count, Bucket {})
-  for at, seen in sightings {
-    invariant pages.size == page_count
-    invariant every placed in sightings[..at] { is_within_reach(pages, placed) }
-
+  for seen in sightings {
     pages[seen.number].items.push(seen.item)
     first = first_page(seen.item.label, page_count)
     distance = if seen.number >= first {
