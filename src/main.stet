@@ -252,6 +252,7 @@ fn print_report(path: Path, steps: [Step]) {
 fn scratch_places(path: Path, places: [Text]) {
   claim never uses mount.recover
   claim before scratch.wipe(wiped) { scratch.positions_of(places, _) returned wiped }
+  claim if succeeds { scratch.wipe returned _ }
 
   disk = image.open(path, :read_write)
   positions = scratch.positions_of(places, disk.layout().shape)
@@ -270,6 +271,7 @@ fn salvage(path: Path, new_path: Path) {
   // All that it writes is one new file, and it prints nothing until that has been saved.
   claim never uses files except [examine, io.save_new]
   claim before Console.print(_) { io.save_new returned _ }
+  claim never uses Stdout except [Console.print]
 
   (disk_layout, found) = examine(path)
   pages = found.buckets.map(page => bucket.encode(page))
