@@ -16,19 +16,19 @@
 5. A stale sector from an earlier commit is never replayed over a newer page.
 6. A damaged sector is never passed off as part of the catalog.
 7. Nothing is written until the last record is safely on the disk, and saving it again changes none
-   of its bytes. `scratch` is damage, so it doesn't wait for that, or spare what recovery needs.
+   of its bytes. `scratch` is damage, so it writes at once, even over what recovery needs.
 8. A `put` that has a label and exits with 0 has stored exactly the words that it was given.
 9. A commit that's dropped for an unreadable spare is never dropped without the warning.
-10. Salvage never hides a loss. Unless it exits with 3 or gives the warning, the new image has exactly
-    the catalog that was last committed.
+10. Salvage never hides a loss. Unless it exits with 3 or gives the warning, the new image has
+    exactly the catalog that was last committed.
 11. Every description in the new image is one that was committed for that label.
 12. `check` and `salvage` never change the image that they read.
 13. `salvage` never replaces a file, or leaves part of one under the new image's name.
 
 ## Other rules
-- Every command but `format`, `scratch`, `check` and `salvage` starts by recovering, with the head on
-  track 0 at time 0. No simulated time passes between commands, so only `idle`, `sweep` or running
-  out of spares carries pages home.
+- Every command but `format`, `scratch`, `check` and `salvage` starts by recovering, with the head
+  on track 0 at time 0. No simulated time passes between commands, so only `idle`, `sweep` or
+  running out of spares carries pages home.
 - Only pages that are away are kept in memory. Reading any other moves the head.
 - If two spares are equally soon, the one on the lower track is taken.
 - A sweep starts at whichever end of its tracks is nearer the head.
@@ -73,21 +73,21 @@
   has opened the disk, that commit may show in `get` or `list` and then be gone. If it goes just as
   a writer is opening the disk, that command changes nothing, exits with 2 and says to try again.
 - A place for `scratch` is two numbers in decimal digits, with no sign, so `03:1` is `3:1`.
-- `scratch` clears each sector's byte for its kind, syncs, fills each with zeros, and syncs again. If
-  it's stopped or a write fails, only some of its sectors may have been damaged.
+- `scratch` clears each sector's byte for its kind, syncs, fills each with zeros, and syncs again.
+  If it's stopped or a write fails, only some of its sectors may have been damaged.
 - To `check` and `salvage`, a sector with a good checksum is still bad if this program couldn't have
   written it there: it's of the wrong kind, has the wrong page or one that isn't part of a catalog,
   or disagrees with another sector about their record.
-- A checkpoint is a record, and a new disk's homes name checkpoint 0. So with no readable checkpoint,
-  a record is usually reported as lost even if every disk is found.
+- A checkpoint is a record, and a new disk's homes name checkpoint 0. So with no readable
+  checkpoint, a record is usually reported as lost even if every disk is found.
 - If the computer can't read the image's file, `check` and `salvage` exit with 2, as the others do.
 - `salvage` leaves each disk on the page where it was found, and a lost page is empty. The new
   image's serials start again from 0.
-- `salvage` saves as `format` does, by renaming a hidden file beside the new image. A kill or a power
-  cut may leave that hidden file. If just the last sync of the folder fails, it exits with 2, and the
-  whole image may be there.
+- `salvage` saves as `format` does, by renaming a hidden file beside the new image. A kill or a
+  power cut may leave that hidden file. If just the last sync of the folder fails, it exits with 2,
+  and the whole image may be there.
 - Runs on one image take turns, apart from those that only read it. A script keeps its turn while
   it waits for its output to be read.
-- The computer's own disk is trusted not to change, in a power cut, bytes that a write left the same,
-  and not to put a sector that was synced back to what it held before. If it does that to a home,
-  the old page is served with no error.
+- The computer's own disk is trusted not to change, in a power cut, bytes that a write left the
+  same, and not to put a sector that was synced back to what it held before. If it does that to a
+  home, the old page is served with no error.

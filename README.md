@@ -47,7 +47,7 @@ Each is written `floppy IMAGE COMMAND`. A place on the disk is printed as `track
 | `inspect` | Shows the commits that recovery finds, and a map of the disk |
 | `run SCRIPT` | Carries out a script, or standard input for `-` |
 | `report SCRIPT` | Times a script on copies of the catalog, and leaves the image alone |
-| `scratch TRACK:SECTOR...` | Fills those sectors with zeros, to rehearse damage. It does no recovery |
+| `scratch TRACK:SECTOR...` | Fills those sectors with zeros, to rehearse damage |
 | `check` | Reads every sector, and says which are bad, what's lost and how many disks are left |
 | `salvage NEW` | Does the same, and saves those disks in a new image |
 
@@ -117,11 +117,10 @@ no trace, and `salvage` can't warn of it again.
 
 What's left is worked out like this:
 - Only records newer than every readable checkpoint matter, or all of them if none is readable.
-- Such a commit counts if it's whole, if any readable entry links to it, or if a home has its serial.
-  Its readable entries are used even if others are gone.
+- Such a commit counts if it's whole, if any readable entry links to it, or if a home has its
+  serial. Its readable entries are used even if others are gone.
 - Each page is taken in its newest version, from its home or from a commit that counts. A page with
-  neither is lost. So a bad home costs nothing if its line says that the page is in the journal,
-  unless a record is lost too or a spare is bad.
+  neither is lost.
 - A label that's then on two pages has its description from the newer.
 - A record that matters is lost if a link or a home names it and it isn't whole. Only the newest of
   those gets a line.
@@ -129,8 +128,8 @@ What's left is worked out like this:
 ## How it works
 - **The drive** (src/drive.stet) counts whole microseconds. A move takes a step for each track and
   one settling time, and then the head waits for its sector to come around.
-- **A commit** (src/pager.stet) writes one spare for each page. Each of those entries has a checksum,
-  the commit's serial and size, and the serial of the commit before (src/sector.stet).
+- **A commit** (src/pager.stet) writes one spare for each page. Each of those entries has a
+  checksum, the commit's serial and size, and the serial of the commit before (src/sector.stet).
 - **A sweep** writes pages home in one pass, and then puts a checkpoint in the soonest spare. Only
   then are the other spares free. Nothing at a fixed place says where the journal is.
 - **Recovery** (src/mount.stet, src/recovery.stet) reads every spare, and follows the links from the
@@ -146,8 +145,8 @@ What's left is worked out like this:
 ## What's proved
 These are about what one run does with the sectors that it reads. They don't say that recovery or a
 commit ever succeeds, or what a crash leaves for the next run. That's only tested. `scratch`,
-`check` and `salvage` have no pager or clock, so the rules for those don't cover them. In particular,
-`scratch` will write over a spare that's held.
+`check` and `salvage` have no pager or clock, so the rules for those don't cover them. In
+particular, `scratch` will write over a spare that's held.
 
 - **The soonest spare.** Each journal write takes a free spare that no other free spare could be
   reached before, under the timing model. Each read and write leaves the head on its track, and the
@@ -190,8 +189,8 @@ commit ever succeeds, or what a crash leaves for the next run. That's only teste
   writes only to those sectors, fills each with zeros, and syncs. Turning a place into a sector is
   only tested.
 - **Checking and salvaging** never open the image to write. `salvage` writes only by saving a new
-  file, and prints nothing on standard output until that has succeeded. Both log one line if they
-  find a bad spare, and otherwise none.
+  file, and prints nothing on standard output until that has succeeded. Reading the disk logs one
+  line if it finds a bad spare, and otherwise none.
 - **What's left.** Of the records and homes that were read, each page is taken in its newest version
   from its home or a commit that counts, and the lost record is the newest that the rules above
   give. Part of a commit is only taken if a record is lost, and a page is only left out if it's
@@ -211,9 +210,9 @@ commit ever succeeds, or what a crash leaves for the next run. That's only teste
   with its own head and clock follows the pager on many shapes of disk, with each kind of journal.
 - That salvage hides no loss, saves only descriptions that were committed, and brings back no torn
   commit, and that its disks fit and can be found. On many shapes of disk, catalogs go through
-  crashes and then damage, and what's saved is compared with what was committed and with a slow model
-  of the rules. The real `salvage` is tried with a kill, a power loss and a failing disk, beside
-  other commands, and on the largest disk with every page full.
+  crashes and then damage, and what's saved is compared with what was committed and with a slow
+  model of the rules. The real `salvage` is tried with a kill, a power loss and a failing disk,
+  beside other commands, and on the largest disk with every page full.
 - That `put` stores exactly the words that it's given.
 - The catalog, scripts, formatting a disk, the order of a sweep, and the report.
 
