@@ -1,10 +1,12 @@
 # Notes
 
 ## Open questions about the spec
-- **Should a loss be remembered once a writer has warned of it?** It isn't. A writer that drops a
-  last commit for an unreadable spare frees that spare, and nothing on the disk then shows that the
-  commit was ever made. So a later `salvage` exits with 0 and gives no warning, and rule 10 goes by
-  the catalog as that writer left it. Remembering would take a change to the image's format.
+- **Should an old copy be taken if its commit may have been torn?** It isn't, though the ticket asks
+  for the highest serial in any readable spare. A torn commit leaves readable entries too, and rules
+  2 and 11 forbid saving those. So a copy is only taken if its commit is whole, a readable entry
+  links to it, or a home has its serial. That also passes over a real commit of several pages that
+  has lost an entry and both of those signs, since it looks torn. The page then comes from the next
+  older copy, or is lost.
 
 ## Rules that must always hold
 1. A commit that was reported is never lost, wherever the power fails.
@@ -24,6 +26,9 @@
 11. Every description in the new image is one that was committed for that label.
 12. `check` and `salvage` never change the image that they read.
 13. `salvage` never replaces a file, or leaves part of one under the new image's name.
+14. An old copy only ever stands in for a page that would otherwise be lost.
+15. Every label that `salvage` would save without old copies is still saved, and is listed once.
+16. An old copy never changes the exit code of `check` or `salvage`. Its page is still a loss.
 
 ## Other rules
 - Every command but `format`, `scratch`, `check` and `salvage` starts by recovering, with the head
@@ -56,6 +61,8 @@
 - The warning about unreadable spares comes as soon as recovery accepts the disk. It counts them
   all, even those that held nothing. `check` and `salvage` give it on any disk with a bad spare, as
   soon as they've read it, so it comes even if the new image then can't be saved.
+- Once a writer has warned of a bad last commit and dropped it, the loss isn't remembered. Rule 10
+  then goes by the catalog as that writer left it.
 - A warning that can't be written changes nothing else, so a writer still frees the spares.
 - If any spare is unreadable, recovery reads every home too, in a second pass, and so is slower.
 - `put`, `remove`, `sweep` and `run` then free the unreadable spares, straight after recovery and
@@ -81,8 +88,11 @@
 - A checkpoint is a record, and a new disk's homes name checkpoint 0. So with no readable
   checkpoint, a record is usually reported as lost even if every disk is found.
 - If the computer can't read the image's file, `check` and `salvage` exit with 2, as the others do.
-- `salvage` leaves each disk on the page where it was found, and a lost page is empty. The new
-  image's serials start again from 0.
+- A page that would be lost is taken from its old copy with the highest serial, and its line gives
+  that serial, even if the copy has no disks. For a label that's on two pages, a copy is as new as
+  its serial. A spare that's reported as bad gives no copy.
+- `salvage` leaves each disk on the page where it was found, and a lost page with no old copy is
+  empty. The new image's serials start again from 0.
 - `salvage` saves as `format` does, by renaming a hidden file beside the new image. A kill or a
   power cut may leave that hidden file. If just the last sync of the folder fails, it exits with 2,
   and the whole image may be there.
