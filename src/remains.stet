@@ -7,8 +7,9 @@ import ./recovery { Record, Records }
 import ./sector { PageNumber, Serial, Version }
 
 pub data Remains {
-  pages: Map<PageNumber, Version>,  // those that aren't lost
-  lost_record: Serial?,             // the newest, if there are several
+  pages: Map<PageNumber, Version>,       // those that aren't lost
+  old_copies: Map<PageNumber, Version>,  // of those that are, where a spare still has one
+  lost_record: Serial?,                  // the newest, if there are several
 }
 
 pub fn Remains.new(records: Records, homes: [Version]) -> Remains {
@@ -32,41 +33,53 @@ pub fn Remains.new(records: Records, homes: [Version]) -> Remains {
     if is_lost(serial, records, homes) { result.lost_record is some(newest) and serial <= newest }
   }
 
-  // Part of a commit is never taken without a loss being reported.
+  // None of those pages is from part of a commit, unless a record is reported as lost.
   claim result.lost_record is not none or every _, version in result.pages {
     homes.has(version) or any _, record in records.by_serial {
       record.addresses.size == record.size and record.versions.has(version)
     }
   }
 
-  journaled = counted_versions(records, homes)
-  Remains { pages: recovery.replay(homes + journaled), lost_record: newest_lost(records, homes) }
+  // An old copy only stands in for a page that's lost, and is never from a torn commit.
+  claim every number, version in result.old_copies {
+    version.number == number
+      and not result.pages.has(number)
+      and any _, record in records.by_serial {
+        was_whole(record, records, homes) and record.versions.has(version)
+      }
+  }
+
+  // Each lost page that has such a copy gets its newest, however old that is.
+  claim every _, record in records.by_serial {
+    if was_whole(record, records, homes) {
+      every version in record.versions {
+        result.pages.has(version.number) or has_at_least(result.old_copies, version)
+      }
+    }
+  }
+
+  saved = once_whole(records, homes)
+  checkpoint = newest_checkpoint(records)
+  counted = saved.filter(record => is_after(record.serial, checkpoint))
+  pages = recovery.replay(homes + counted.flat_map(record => record.versions))
+  var old_copies = recovery.pages_in(saved)
+  old_copies.retain((number, _) => not pages.has(number))
+  Remains { pages, old_copies, lost_record: newest_lost(records, homes) }
 }
 
-// The readable entries of the commits that count.
-fn counted_versions(records: Records, homes: [Version]) -> List<Version> {
-  claim every version in result {
-    any _, record in records.by_serial {
-      counts(record, records, homes) and record.versions.has(version)
-    }
+// The records, of any age, that can't have been torn. An old commit with an entry written over
+// looks just like a torn one, so it too is left out unless something names it.
+fn once_whole(records: Records, homes: [Version]) -> List<Record> {
+  claim every record in result {
+    records.by_serial.get(record.serial) == record and was_whole(record, records, homes)
   }
 
   claim every _, record in records.by_serial {
-    if counts(record, records, homes) {
-      every version in record.versions { result.has(version) }
-    }
+    if was_whole(record, records, homes) { result.has(record) }
   }
 
-  checkpoint = newest_checkpoint(records)
   named = named_serials(records, homes)
-  var versions = List<Version>()
-  for serial, record in records.by_serial {
-    if is_after(serial, checkpoint) and (record.is_whole() or named.has(serial)) {
-      versions.extend(record.versions)
-    }
-  }
-
-  versions
+  records.by_serial.values().filter(record => record.is_whole() or named.has(record.serial))
 }
 
 fn newest_lost(records: Records, homes: [Version]) -> Serial? {
@@ -118,9 +131,12 @@ spec fn is_named(serial: Serial, records: Records, homes: [Version]) -> Bool {
     or any home in homes { home.serial == serial }
 }
 
+spec fn was_whole(record: Record, records: Records, homes: [Version]) -> Bool {
+  record.addresses.size == record.size or is_named(record.serial, records, homes)
+}
+
 spec fn counts(record: Record, records: Records, homes: [Version]) -> Bool {
-  matters(record.serial, records)
-    and (record.addresses.size == record.size or is_named(record.serial, records, homes))
+  matters(record.serial, records) and was_whole(record, records, homes)
 }
 
 spec fn is_lost(serial: Serial, records: Records, homes: [Version]) -> Bool {

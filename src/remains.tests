@@ -9,20 +9,30 @@ fn entry(serial: Serial, page: PageNumber, parent: Serial, size: u16 = 1) -> Con
   :entry(Entry { version: version(page, serial), parent, commit_size: size })
 }
 
-// Takes the serial of each page's home, or none for a bad one. Returns the serial that each page is
-// taken in, and the lost record.
-fn left_of(spares: [Contents], homes: [Serial?]) -> (List<Serial?>, Serial?) {
+// Takes the serial of each page's home, or none for a bad one.
+fn remains_of(spares: [Contents], homes: [Serial?]) -> Remains {
   var scan = Map<Address, Contents>(), readable = List<Version>()
   for track, contents in spares { scan[Address { track, sector: 0 }] = contents }
   for number, home in homes {
     if home is some(serial) { readable.push(version(u16(number), serial)) }
   }
 
-  remains = Remains(Records(scan), readable)
-  (
-    List.filled_by(homes.size, number => remains.pages.get(u16(number))?.serial),
-    remains.lost_record,
-  )
+  Remains(Records(scan), readable)
+}
+
+fn serials_in(pages: Map<PageNumber, Version>, page_count: Size) -> List<Serial?> {
+  List.filled_by(page_count, number => pages.get(u16(number))?.serial)
+}
+
+// Returns the serial that each page is taken in, and the lost record.
+fn left_of(spares: [Contents], homes: [Serial?]) -> (List<Serial?>, Serial?) {
+  remains = remains_of(spares, homes)
+  (serials_in(remains.pages, homes.size), remains.lost_record)
+}
+
+// Returns the serial of each page's old copy.
+fn copies_of(spares: [Contents], homes: [Serial?]) -> List<Serial?> {
+  serials_in(remains_of(spares, homes).old_copies, homes.size)
 }
 
 test "a page comes from the journal or its home, whichever is newer" {
@@ -31,7 +41,7 @@ test "a page comes from the journal or its home, whichever is newer" {
   expect left_of([:checkpoint(0), entry(1, 0, 0)], [2]) == ([2], 2)
 }
 
-test "what's older than a readable checkpoint isn't used, or missed" {
+test "what's older than a readable checkpoint doesn't count, and isn't missed" {
   spares: List<Contents> = [:checkpoint(0), entry(2, 0, 1), :checkpoint(3)]
   expect left_of(spares, [none, 1]) == ([none, 1], none)
 }
@@ -55,4 +65,36 @@ test "with no checkpoint every record matters, and the newest lost one is given"
   expect left_of([entry(1, 0, 0), entry(4, 1, 3)], [none, 0]) == ([1, 4], 3)
   expect left_of([], [0, 0]) == ([0, 0], 0)
   expect left_of([], [none, none]) == ([none, none], none)
+}
+
+test "a lost page's old copy is its newest, however many checkpoints have followed" {
+  var spares: List<Contents> = [
+    entry(1, 0, 0),
+    entry(2, 0, 1),
+    :checkpoint(3),
+    entry(4, 1, 3),
+    :checkpoint(5),
+  ]
+  if each(false, true) { spares.reverse() }
+  expect copies_of(spares, [none, none, none]) == [2, 4, none]
+}
+
+test "a page that's at home or in a commit that counts gets no old copy" {
+  spares: List<Contents> = [entry(1, 0, 0), entry(2, 1, 1), :checkpoint(3), entry(4, 1, 3)]
+  expect copies_of(spares, [each(0, 1), none]) == [none, none]
+}
+
+test "a torn commit gives no old copy, whatever has followed it" {
+  later: List<Contents> = each([], [entry(3, 2, 1)], [:checkpoint(4)])
+  spares: List<Contents> = [entry(1, 0, 0), entry(2, 0, 1, 3), entry(2, 1, 1, 3)]
+  remains = remains_of(spares + later, [none, none])
+  expect (remains.pages.get(0) else remains.old_copies[0]).serial == 1
+  expect not remains.pages.has(1) and not remains.old_copies.has(1)
+}
+
+test "part of an old commit gives a copy only if a link or a home names it" {
+  part: List<Contents> = [entry(1, 0, 0, 2), :checkpoint(3)]
+  expect copies_of(part, [none, 1]) == [1, none]
+  expect copies_of(part + [entry(2, 1, 1)], [none, 2]) == [1, none]
+  expect copies_of(part, [none, 2]) == [none, none]
 }
