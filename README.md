@@ -60,8 +60,8 @@ comment. One byte order mark at the very start is skipped.
 
 The exit code is 1 if a label is missing or there's no room, 2 for a bad argument, script or file, 3
 for a damaged disk, and 4 after `--cut-power-after` has cut the power. `check` and `salvage` only
-exit with 3 if a page or a record is lost. NOTES.md says what happens if a write fails or output is
-lost.
+exit with 3 if a page or a record is lost, or a page is taken from an old copy. NOTES.md says what
+happens if a write fails or output is lost.
 
 ## If the last commit goes bad
 A bad sector in the last commit looks just like a power cut, so recovery drops that commit, even
@@ -89,27 +89,35 @@ shape and timing. Neither changes the damaged one, and here both exit with 3.
 
     $ ./floppy worn.img check
     floppy: 1 spare can't be read, so the latest changes may be missing
-    bad home at 17:16, so page 269 is lost
+    bad home at 17:16, so page 269 is taken from old commit 8
     bad spare at 69:3
     record 22 is lost, so changes up to it may be missing
-    found 16 disks
+    found 17 disks
     $ ./floppy worn.img salvage rescued.img
     ...
-    saved 16 disks
+    saved 17 disks
 
 The new image is an ordinary healthy disk. Go through its `list`, and put right what's wrong. Here
-GAME-05 was on the lost page, and the lost record had changed GAME-04's description:
+GAME-05 was on the lost page, and its old copy is still right. But the lost record had changed
+GAME-04's description:
 
+    $ ./floppy rescued.img get GAME-05
+    GAME-05 SimCity
     $ ./floppy rescued.img get GAME-04
     GAME-04 Prince of Persia
     $ ./floppy rescued.img put GAME-04 Prince of Persia, bad sector in level 8
-    $ ./floppy rescued.img put GAME-05 SimCity
     $ ./floppy rescued.img check
     found 17 disks
 
 **Nothing can tell what a lost record held.** So the new image may then have part of a commit, an
-older description, or a disk that you had removed. Every description in it is still one that you
-committed for that label, and a commit that a power cut tore never comes back.
+older description, or a disk that you had removed.
+
+**An old copy may be out of date,** so the exit code is still 3. It too may give the new image an
+older description, a disk that you had removed or part of a commit, and it lacks any disk that came
+to its page later.
+
+Either way, every description in the new image is one that you committed for that label, and a
+commit that a power cut tore never comes back.
 
 If `salvage` exits with 0 and gives no warning, the new image has exactly the catalog that you last
 committed. But once a writer has warned you and dropped a last commit (above), that commit has left
@@ -121,7 +129,11 @@ What's left is worked out like this:
   serial. Its readable entries are used even if others are gone.
 - Each page is taken in its newest version, from its home or from a commit that counts. A page with
   neither is lost.
-- A label that's then on two pages has its description from the newer.
+- A lost page is taken from its old copy with the highest serial, in any readable spare, however
+  old. But the copy's commit has to be whole, or have a link or a home that names it. Any other may
+  have been torn, so it's passed over, even though a text search of the image finds it.
+- A label that's then on two pages has its description from the newer. A copy is as new as its
+  serial.
 - A record that matters is lost if a link or a home names it and it isn't whole. Only the newest of
   those gets a line.
 

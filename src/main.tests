@@ -636,6 +636,79 @@ test "a rescue after a power cut, with a lost page and a lost record" with scena
   })
 }
 
+fn in_parts(title: Str, count: Size) -> Text {
+  "{title}: {List.filled_by(count, i => "part {i + 1} of {count}").join(", ")}"
+}
+
+test "lost pages are taken from old copies, and then from older ones" with scenarios {
+  (pkzip, dune) = ("PKZIP {in_parts("Archives", 27)}", "DUNE {in_parts("Dune", 5)}")
+  script = "put DOOM Doom\nput ELITE Elite\nput DOOM Doom, lent out\n"
+    + "put DUNE Dune\nput {pkzip}\nput {dune}\n"
+    + "begin\nput ZORK Zork\nput KEEN Commander Keen\ncommit\n"
+    + "put TETRIS Tetris\nput LOOM Loom\nremove LOOM\n"
+    + "idle 5000\nput TETRIS Tetris, with the manual\n"
+
+  scenarios.run(main, autostart: false, () => {
+    expect output_of("d format --tracks 6 --sectors 7 --spares 3")
+      == "formatted 24 pages and 18 spares\n"
+    expect output_of("d run -", input: script) == """
+      commit 1: wrote 1:1 in 11.1 ms
+      commit 2: wrote 1:4 in 33.3 ms
+      commit 3: wrote 1:6 in 22.2 ms
+      commit 4: wrote 4:0 in 11.1 ms
+      commit 5: wrote 4:2 in 22.2 ms
+      commit 6: wrote 5:1 5:3 in 33.3 ms
+      commit 7: wrote 3:1 3:3 in 55.6 ms
+      commit 8: wrote 2:2 in 11.1 ms
+      commit 9: wrote 4:4 in 44.4 ms
+      commit 10: wrote 2:0 in 33.3 ms
+      idle: swept 7 pages home in 444.4 ms, checkpoint at 0:5
+      commit 12: wrote 2:2 in 11.1 ms
+
+      """
+    expect output_of("d scratch 1:0 2:1 5:2") == "scratched 3 sectors\n"
+
+    checked = run_command("d check")
+    expect checked.exit_code == 3 and checked.stderr == ""
+    expect checked.stdout == """
+      bad home at 1:0, so page 4 is taken from old commit 3
+      bad home at 2:1, but page 8 is in the journal
+      bad home at 5:2, so page 21 is taken from old commit 7
+      found 7 disks
+
+      """
+    expect output_of("d scratch 0:1 3:0 4:6 1:6 5:1 2:0") == "scratched 6 sectors\n"
+
+    rescue = run_command("d salvage e")
+    expect rescue.exit_code == 3 and rescue.stderr == warning.replace("1 spare", "3 spares")
+    expect rescue.stdout == """
+      bad home at 0:1, so page 0 is lost
+      bad home at 1:0, so page 4 is taken from old commit 2
+      bad spare at 1:6
+      bad spare at 2:0
+      bad home at 2:1, but page 8 is in the journal
+      bad home at 3:0, so page 12 is taken from old commit 9
+      bad home at 4:6, so page 19 is taken from old commit 5
+      bad spare at 5:1
+      bad home at 5:2, so page 21 is taken from old commit 7
+      saved 8 disks
+
+      """
+
+    // DOOM has an older description and LOOM is back. DUNE had moved, and its newer page wins.
+    expect output_of("e list")
+      == "DOOM Doom\n{dune}\nELITE Elite\nKEEN Commander Keen\nLOOM Loom\n{pkzip}\n"
+        + "TETRIS Tetris, with the manual\nZORK Zork\n"
+    expect output_of("e run -", input: "get DUNE\nget LOOM\nget DOOM\n")
+      == "found {dune}\nfound LOOM Loom\nfound DOOM Doom\n"
+
+    _ = output_of("e run -", input: "put DOOM Doom, lent out\nremove LOOM\nremove DUNE\n")
+    expect output_of("e list")
+      == "DOOM Doom, lent out\nELITE Elite\nKEEN Commander Keen\n{pkzip}\n"
+        + "TETRIS Tetris, with the manual\nZORK Zork\n"
+  })
+}
+
 test "the rescue that README.md shows" with scenarios {
   scenarios.run(main, autostart: false, files: [("s", evening.utf8_lossy())], () => {
     _ = output_of("d format")
@@ -645,16 +718,16 @@ test "the rescue that README.md shows" with scenarios {
     expect run_command("d list")
       == failure(3, "the disk is damaged: the journal's record 22 can't be read")
 
-    lines = "bad home at 17:16, so page 269 is lost\nbad spare at 69:3\n"
+    lines = "bad home at 17:16, so page 269 is taken from old commit 8\nbad spare at 69:3\n"
       + "record 22 is lost, so changes up to it may be missing\n"
     for (command, verb) in [("d check", "found"), ("d salvage e", "saved")] {
       expect run_command(command)
-        == CommandResult { exit_code: 3, stdout: "{lines}{verb} 16 disks\n", stderr: warning }
+        == CommandResult { exit_code: 3, stdout: "{lines}{verb} 17 disks\n", stderr: warning }
     }
 
     expect output_of("e get GAME-04") == "GAME-04 Prince of Persia\n"
+    expect output_of("e get GAME-05") == "GAME-05 SimCity\n"
     _ = output_of("e put GAME-04 Prince of Persia, bad sector in level 8")
-    _ = output_of("e put GAME-05 SimCity")
     expect output_of("e check") == "found 17 disks\n" and output_of("e list") == whole
   })
 }

@@ -36,11 +36,20 @@ fn Readable.names(self) -> List<Serial> {
   @entries.map(entry => entry.parent) + @homes.map(home => home.serial)
 }
 
-fn Readable.counts(self, serial: Serial) -> Bool {
-  @matters(serial) and (@is_whole(serial) or @names().has(serial))
+fn Readable.may_be_torn(self, serial: Serial) -> Bool {
+  not @is_whole(serial) and not @names().has(serial)
 }
 
-// The rules of `check`, as its ticket words them.
+fn Readable.counts(self, serial: Serial) -> Bool { @matters(serial) and not @may_be_torn(serial) }
+
+fn Readable.old_copy(self, page: Int) -> Version? {
+  @entries
+    .map(entry => entry.version)
+    .filter(version => version.number == page and not @may_be_torn(version.serial))
+    .max_by(version => version.serial)
+}
+
+// The rules of `check`, as its tickets word them, except that a torn commit gives no old copy.
 fn model(layout: Layout, sectors: [Sector]) -> Findings {
   var readable = Readable {}, bad = List<Address>()
   for position, address in layout.shape.addresses() {
@@ -53,9 +62,27 @@ fn model(layout: Layout, sectors: [Sector]) -> Findings {
     }
   }
 
-  versions = readable.homes + readable.entries
+  var versions = readable.homes + readable.entries
     .map(entry => entry.version)
     .filter(version => readable.counts(version.serial))
+  var lines = List<Text>()
+  for address in bad {
+    place = "{address.track}:{address.sector}"
+    some(page) = layout.homes.find(address) else {
+      lines.push("bad spare at {place}")
+      continue
+    }
+
+    if versions.any(version => version.number == page) {
+      lines.push("bad home at {place}, but page {page} is in the journal")
+    } else if readable.old_copy(page) is some(version) {
+      lines.push("bad home at {place}, so page {page} is taken from old commit {version.serial}")
+      versions.push(version)
+    } else {
+      lines.push("bad home at {place}, so page {page} is lost")
+    }
+  }
+
   var items = Map<Text, Item>()
   for version in versions.sorted_by(version => version.serial) {
     if versions.any(it => it.number == version.number and it.serial > version.serial) { continue }
@@ -63,16 +90,6 @@ fn model(layout: Layout, sectors: [Sector]) -> Findings {
       items[item.label] = item
     }
   }
-
-  var lines = bad.map(address => {
-    place = "{address.track}:{address.sector}"
-    some(page) = layout.homes.find(address) else return "bad spare at {place}"
-    if versions.any(version => version.number == page) {
-      "bad home at {place}, but page {page} is in the journal"
-    } else {
-      "bad home at {place}, so page {page} is lost"
-    }
-  })
 
   lost =
     readable.names().filter(serial => readable.matters(serial) and not readable.is_whole(serial))
@@ -83,7 +100,7 @@ fn model(layout: Layout, sectors: [Sector]) -> Findings {
   Findings {
     lines,
     items: items.values().sorted_by(item => item.label[..]),
-    has_loss: lines.any(line => line.contains("is lost")),
+    has_loss: lines.any(line => line.contains("is lost") or line.contains("old commit")),
   }
 }
 

@@ -16,7 +16,10 @@ pub type Survey {
   pub readonly buckets: List<Bucket>,  // a sound catalog of what's left, page by page
 }
 
-pub data BadHome { address: Address, number: PageNumber, is_lost: Bool }
+pub data BadHome { address: Address, number: PageNumber, fate: Fate }
+
+// What becomes of a page whose home is bad.
+pub type Fate = in_journal | old_copy(Serial) | lost
 
 pub fn Survey.new(layout: Layout) -> Survey {
   claim never uses Medium except [Medium.read]
@@ -37,12 +40,14 @@ pub fn Survey.new(layout: Layout) -> Survey {
   bad_homes = find_bad_homes(layout, homes, remains)
   bad_spares = layout.spares.filter(address => not scan.has(address))
   if not bad_spares.is_empty() { mount.warn(bad_spares.size) }
-  buckets = rebuild.buckets(remains.pages.values(), layout.homes.size)
+  versions = remains.pages.values() + remains.old_copies.values()
+  buckets = rebuild.buckets(versions, layout.homes.size)
   Survey { bad_spares, bad_homes, lost_record: remains.lost_record, buckets }
 }
 
+// An old copy may be out of date, so its page is still a loss.
 pub fn Survey.has_loss(self) -> Bool {
-  @lost_record is not none or @bad_homes.any(home => home.is_lost)
+  @lost_record is not none or @bad_homes.any(home => home.fate is not :in_journal)
 }
 
 pub fn Survey.disk_count(self) -> Int { @buckets.sum(page => page.items.size) }
@@ -99,7 +104,9 @@ fn find_bad_homes(
 ) -> List<BadHome> {
   claim every number: PageNumber {
     if number < layout.homes.size {
-      homes.has(number) or remains.pages.has(number) or any home in result { home.is_lost }
+      homes.has(number)
+        or remains.pages.has(number)
+        or any home in result { home.fate is not :in_journal }
     }
   }
 
@@ -107,10 +114,16 @@ fn find_bad_homes(
   for at, address in layout.homes {
     number = u16(at)
     if homes.has(number) { continue }
-    bad.push(BadHome { address, number, is_lost: not remains.pages.has(number) })
+    bad.push(BadHome { address, number, fate: fate_of(number, remains) })
   }
 
   bad
+}
+
+fn fate_of(number: PageNumber, remains: Remains) -> Fate {
+  if remains.pages.has(number) { return :in_journal }
+  version = remains.old_copies.get(number) else return :lost
+  :old_copy(version.serial)
 }
 
 fn is_catalog_page(layout: Layout, version: Version) -> Bool {

@@ -24,7 +24,7 @@ test "a home with a good checksum is bad unless it has its own page of a catalog
     each(:unused, :checkpoint(1), entry(version(1)), :home(version(2)), :home(not_a_bucket))
   plant(address, contents)
   found = Survey(small_layout())
-  expect found.bad_homes == [BadHome { address, number: 1, is_lost: true }]
+  expect found.bad_homes == [BadHome { address, number: 1, fate: :lost }]
   expect found.has_loss() and found.disk_count() == 0
 }
 
@@ -46,6 +46,6 @@ test "sectors that disagree about their record are all bad" {
 test "a disk with no readable sector has every page lost" {
   for position in 0..24 { Medium.write(position, sector.wiped) }
   found = Survey(small_layout())
-  expect found.bad_spares.size == 8 and found.bad_homes.count(home => home.is_lost) == 16
+  expect found.bad_spares.size == 8 and found.bad_homes.count(home => home.fate is :lost) == 16
   expect found.lost_record is none and found.has_loss() and found.disk_count() == 0
 }

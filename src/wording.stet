@@ -41,10 +41,10 @@ pub fn sweep(done: Sweep) -> Text {
 pub fn damage(found: Survey) -> List<Text> {
   var bad = found.bad_spares.map(address => (address, "bad spare at {places([address])}"))
   for home in found.bad_homes {
-    fate = if home.is_lost {
-      "so page {home.number} is lost"
-    } else {
-      "but page {home.number} is in the journal"
+    fate = match home.fate {
+      :in_journal => "but page {home.number} is in the journal"
+      :old_copy(serial) => "so page {home.number} is taken from old commit {serial}"
+      :lost => "so page {home.number} is lost"
     }
 
     bad.push((home.address, "bad home at {places([home.address])}, {fate}"))
