@@ -709,6 +709,41 @@ test "lost pages are taken from old copies, and then from older ones" with scena
   })
 }
 
+test "a commit that a power cut tore is passed over for an older copy" with scenarios {
+  with_disk(() => {
+    script = "begin\nput A Torn\nput B Torn\nput C Torn\ncommit"
+    expect run_command("d run - --cut-power-after 2", input: script).exit_code == 4
+    _ = warned_output_of("d sweep")
+    _ = output_of("d scratch 0:1")
+
+    // The torn commit is 3, and its entry for page 0 can still be read.
+    expect image_bytes().contains("B Torn")
+    expect run_command("d salvage e") == CommandResult {
+      exit_code: 3,
+      stdout: "bad home at 0:1, so page 0 is taken from old commit 2\nsaved 2 disks\n",
+    }
+
+    expect output_of("e list") == "A Elite\nB Zork\n"
+
+    _ = output_of("d scratch 1:1")
+    expect run_command("d check") == CommandResult {
+      exit_code: 3,
+      stdout: "bad home at 0:1, so page 0 is lost\nbad spare at 1:1\nfound 1 disk\n",
+      stderr: warning,
+    }
+  })
+}
+
+test "an old copy is taken even if it has no disks" with scenarios {
+  with_disk(() => {
+    for command in ["remove B", "sweep", "scratch 0:1"] { _ = output_of("d {command}") }
+    expect run_command("d check") == CommandResult {
+      exit_code: 3,
+      stdout: "bad home at 0:1, so page 0 is taken from old commit 3\nfound 1 disk\n",
+    }
+  })
+}
+
 test "the rescue that README.md shows" with scenarios {
   scenarios.run(main, autostart: false, files: [("s", evening.utf8_lossy())], () => {
     _ = output_of("d format")

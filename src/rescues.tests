@@ -50,7 +50,7 @@ fn Readable.old_copy(self, page: Int) -> Version? {
 }
 
 // The rules of `check`, as its tickets word them, except that a torn commit gives no old copy.
-fn model(layout: Layout, sectors: [Sector]) -> Findings {
+fn model(layout: Layout, sectors: [Sector], takes_copies: Bool = true) -> Findings {
   var readable = Readable {}, bad = List<Address>()
   for position, address in layout.shape.addresses() {
     match sector.decode(sectors[position], address) {
@@ -75,7 +75,7 @@ fn model(layout: Layout, sectors: [Sector]) -> Findings {
 
     if versions.any(version => version.number == page) {
       lines.push("bad home at {place}, but page {page} is in the journal")
-    } else if readable.old_copy(page) is some(version) {
+    } else if takes_copies and readable.old_copy(page) is some(version) {
       lines.push("bad home at {place}, so page {page} is taken from old commit {version.serial}")
       versions.push(version)
     } else {
@@ -162,6 +162,14 @@ fn check_rescue(layout: Layout, sectors: [Sector], latest: [Item], committed: [I
   // No loss is hidden, and nothing is made up.
   expect found.has_loss() or not found.bad_spares.is_empty() or saved == latest
   expect saved.all(item => committed.has(item))
+
+  // Old copies cost no label, list none twice and leave the exit code alone. They change nothing
+  // unless a page would be lost.
+  without = model(layout, sectors, takes_copies: false)
+  expect without.items.all(item => saved.any(kept => kept.label == item.label))
+  expect Set.of(saved.map(item => item.label)).size == saved.size
+  expect found.has_loss() == without.has_loss
+  expect without.lines.any(line => line.contains("so page")) or saved == without.items
 }
 
 fn rescue_repeatedly(layout: Layout, seed: u32) {
