@@ -205,10 +205,13 @@ particular, `scratch` will write over a spare that's held.
   line if it finds a bad spare, and otherwise none.
 - **What's left.** Of the records and homes that were read, each page is taken in its newest version
   from its home or a commit that counts, and the lost record is the newest that the rules above
-  give. Part of a commit is only taken if a record is lost, and a page is only left out if it's
-  counted as a loss. Each label keeps its item from the newest page that has it. Each item that's
-  kept goes on the page where it was found, within the reach of its label's first page. Reading the
-  sectors, passing each step's answer to the next, the lines and the exit code are only tested.
+  give. None of those pages is from part of a commit unless a record is lost. Only a page with no
+  such version gets an old copy, and it gets the newest from a commit that's whole or that a link or
+  a home names, if there is one. A loss is counted just when a record is lost or a page has no such
+  version, whatever old copies there are. The catalog is rebuilt from all those pages and copies,
+  and no others. Each label keeps its item from the newest page that has it. Each item that's kept
+  goes on the page where it was found, within the reach of its label's first page. Reading the
+  sectors, passing the other steps' answers on, the lines and the exit code are only tested.
 
 ## What's only tested
 - That reported commits are never lost, that others are whole or absent, that a torn one never comes
@@ -221,10 +224,11 @@ particular, `scratch` will write over a spare that's held.
 - That the head and the clock are right through a whole run, and how ties are broken. A slow model
   with its own head and clock follows the pager on many shapes of disk, with each kind of journal.
 - That salvage hides no loss, saves only descriptions that were committed, and brings back no torn
-  commit, and that its disks fit and can be found. On many shapes of disk, catalogs go through
-  crashes and then damage, and what's saved is compared with what was committed and with a slow
-  model of the rules. The real `salvage` is tried with a kill, a power loss and a failing disk,
-  beside other commands, and on the largest disk with every page full.
+  commit, that old copies cost no label, and that its disks fit, are listed once and can be found.
+  On many shapes of disk, catalogs go through crashes and then damage, and what's saved is compared
+  with what was committed and with a slow model of the rules, with and without old copies. The real
+  `salvage` is tried with a kill, a power loss and a failing disk, beside other commands, and on the
+  largest disk with every page full.
 - That `put` stores exactly the words that it's given.
 - The catalog, scripts, formatting a disk, the order of a sweep, and the report.
 

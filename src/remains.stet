@@ -62,8 +62,8 @@ pub fn Remains.new(records: Records, homes: [Version]) -> Remains {
   checkpoint = newest_checkpoint(records)
   counted = saved.filter(record => is_after(record.serial, checkpoint))
   pages = recovery.replay(homes + counted.flat_map(record => record.versions))
-  var old_copies = recovery.pages_in(saved)
-  old_copies.retain((number, _) => not pages.has(number))
+  copies = saved.flat_map(record => record.versions).filter(it => not pages.has(it.number))
+  old_copies = recovery.replay(copies)
   Remains { pages, old_copies, lost_record: newest_lost(records, homes) }
 }
 

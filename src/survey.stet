@@ -34,6 +34,26 @@ pub fn Survey.new(layout: Layout) -> Survey {
     }
   }
 
+  // Whether there's a loss doesn't depend on the old copies.
+  claim if succeeds {
+    any Remains.new(_, _) returned remains {
+      result.has_loss()
+        == (remains.lost_record is not none or any number: PageNumber {
+          number < layout.homes.size and not remains.pages.has(number)
+        })
+    }
+  }
+
+  // The catalog is made of every page that's left and every old copy, and nothing else.
+  claim if succeeds {
+    any Remains.new(_, _) returned remains {
+      any rebuild.buckets(versions, _) returned rebuilt {
+        versions == remains.pages.values() + remains.old_copies.values()
+          and result.buckets == rebuilt
+      }
+    }
+  }
+
   scan = read_spares(layout)
   homes = read_homes(layout)
   remains = Remains(Records(scan), homes.values())
@@ -108,6 +128,10 @@ fn find_bad_homes(
         or remains.pages.has(number)
         or any home in result { home.fate is not :in_journal }
     }
+  }
+
+  claim every home in result {
+    home.number < layout.homes.size and (home.fate is :in_journal) == remains.pages.has(home.number)
   }
 
   var bad = List<BadHome>()
