@@ -35,3 +35,18 @@ exits_with 0 full.img scratch $(awk 'BEGIN { for (i = 0; i < 16320; i++) print i
 exits_with 3 full.img check
 [ "$(grep -c '^bad' out)" = 16320 ]
 [ "$(tail -n 1 out)" = "found 0 disks" ]
+
+# With just over half of that disk as spares, one commit can fill all 7,905 pages. Every home then
+# goes bad, and the whole catalog comes from old copies.
+"$PROGRAM" copies.img format --tracks 255 --sectors 64 --spares 33 > /dev/null
+head -n 15810 expected > wanted
+{ echo begin; sed 's/^/put /' wanted; echo commit; } | "$PROGRAM" copies.img run - > /dev/null
+"$PROGRAM" copies.img sweep > /dev/null
+exits_with 0 copies.img scratch $(awk 'BEGIN {
+  for (t = 0; t < 255; t++) for (s = 0; s < 64; s++) if ((s - t + 256) * 33 % 64 >= 33) print t ":" s
+}')
+exits_with 3 copies.img salvage from_copies.img
+[ "$(grep -c 'is taken from old commit 1$' out)" = 7905 ]
+[ "$(tail -n 1 out)" = "saved 15,810 disks" ]
+"$PROGRAM" from_copies.img list | cmp wanted -
+sed 's/ .*//; s/^/get /' wanted | "$PROGRAM" from_copies.img run - | sed 's/^found //' | cmp wanted -
