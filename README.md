@@ -155,63 +155,78 @@ What's left is worked out like this:
   page, so that a full catalog always fits (src/rebuild.stet).
 
 ## What's proved
-These are about what one run does with the sectors that it reads. They don't say that recovery or a
-commit ever succeeds, or what a crash leaves for the next run. That's only tested. `scratch`,
-`check` and `salvage` have no pager or clock, so the rules for those don't cover them. In
-particular, `scratch` will write over a spare that's held.
+The proofs are about what one run does with the sectors that it reads. They don't say that recovery
+or a commit ever succeeds, or what a crash leaves for the next run. That's only tested, and so are
+every command's wording and exit code.
+
+A *record* is a commit or a checkpoint, and the *chain* is the records that recovery follows. A page
+is *away* while the journal has a version of it that still has to go home. A spare is *held* while
+it's kept for recovery.
+
+These hold for the pager. `scratch`, `check` and `salvage` don't use it, so `scratch` will write
+over a spare that's held.
 
 - **The soonest spare.** Each journal write takes a free spare that no other free spare could be
-  reached before, under the timing model. Each read and write leaves the head on its track, and the
-  clock at the end of the first pass of its sector that the head could catch. A sweep ends within
-  its idle time.
-- **Reusing a spare.** Nothing writes over a spare that's held. Every spare in the recovered chain
-  starts out held, and so is each that a commit or a checkpoint writes, and no others. They're only
-  freed by a checkpoint, when no page is away, with a sync before it and after it. Every page in the
-  chain or in a later commit is away until that very version has been written home, or a newer one
+  reached before, under the timing model. Each timed read and write ends with the first pass of its
+  sector that the head could catch. A sweep ends within its idle time.
+- **Reusing a spare.** Nothing writes over a spare that's held. The held spares are those of the
+  chain, and those that a commit or a checkpoint has written since. Only a checkpoint frees them,
+  when no page is away, with a sync before it and after it. Opening the disk, and each commit or
+  sweep that succeeds, leaves a spare free for the next checkpoint.
+- **Going home.** A page stays away until that very version has been written home, or a newer one
   replaces it. A sweep with no time limit carries every page home, and leaves at most one spare
-  held. Opening the disk, and each commit or sweep that succeeds, leaves one free for the next
-  checkpoint.
-- **Recovery.** It reads every spare. If it accepts the disk, its chain is unbroken, and runs from
-  the newest record (or its parent, if it was cut short) to a checkpoint. Each record there is
-  whole, and is made of just the sectors with its serial. The pager starts with the newest version
-  of each page in that chain, and with no others.
-- **The warning.** If recovery accepts a disk with unreadable spares, it logs one line before it
-  returns, and otherwise it logs none. What the line says is only tested.
-- **Stale pages.** A page that's away is served in that version, and only that version is written to
-  its home. Any other page is served from its own home, and only if the sector decodes, has the
-  page's number, and is no newer than the chain. If any spare is unreadable, recovery first checks
-  that no readable home is newer than the chain.
+  held.
+- **Recovery** reads every spare. If it accepts the disk, the chain is unbroken, and runs from the
+  newest record (or the one before, if that was cut short) to a checkpoint. Each record there is
+  whole, and is made of just the sectors with its serial. The pages that start out away are the
+  chain's, each in its newest version.
+- **The warning.** Recovery logs one line if it accepts a disk with unreadable spares, and otherwise
+  none.
+- **Stale pages.** A page that's away is served in its newest version in the journal, and only that
+  version is written to its home. Any other page is served from its own home, and only if the sector
+  decodes, has the page's number, and is no newer than the chain. If any spare is unreadable,
+  recovery first checks that no readable home is newer than the chain. That a home never goes back
+  to an older version, from one run to the next, is only tested.
 - **A commit** writes one entry for each of its pages, with a serial past all that recovery found,
   and a link to the record before. It only returns after a sync has followed its last write.
 - **Failures.** The pager never passes over a write or a sync that failed, even as it opens, and
-  nothing hides a failed sync by trying again. A `put`, `remove` or `sweep` fails if its commit or
-  sweep does. A script stops there too, and writes output after each step before it starts the next.
+  nothing hides a failed sync by trying again. Such a failure stops a `put`, `remove`, `sweep` or
+  script. A script writes output after each step, before it starts the next.
 - **Opening.** A pager that was opened to read never writes. One that's opened to write first saves
-  the last record's sectors again, and then makes the three writes to each unreadable spare, with a
-  sync after each of those steps. It checks each time that the record that it saved is what recovery
-  read, and doesn't open otherwise. If one of the three writes leaves any mix of the old bytes and
-  the new, the spare is either unchanged or part of no record.
-- **The image.** Saving a sector again writes just the bytes that were read from that place. Each
-  write and sync that succeeds has reached the file, with or without `--cut-power-after`. No two
-  pages or spares share a place in it. Creating and locking the file, and its header, are only
+  the last record again, checks that it's still what recovery read, and doesn't open otherwise. It
+  then makes the three writes to each unreadable spare, with a sync after each of these steps.
+  However one of those writes is torn, the spare is either unchanged or part of no record.
+
+These hold for the image:
+
+- **The file.** Each write and sync that succeeds has reached the file, with or without
+  `--cut-power-after`. Saving a sector again writes just the bytes that were read from that place.
+  No two pages or spares share a place. Creating and locking the file, and its header, are only
   tested.
-- Every kind of sector decodes to what was encoded, and no bytes can crash that decoder. That the
+- **Sectors.** Every kind decodes to what was encoded, and no bytes can crash that decoder. That the
   checksum notices damage is only tested.
+
+These hold for `scratch`, `check` and `salvage`:
+
 - **Scratching** does no recovery, and writes nothing until all its places have been accepted. It
   writes only to those sectors, fills each with zeros, and syncs. Turning a place into a sector is
   only tested.
 - **Checking and salvaging** never open the image to write. `salvage` writes only by saving a new
   file, and prints nothing on standard output until that has succeeded. Reading the disk logs one
   line if it finds a bad spare, and otherwise none.
-- **What's left.** Of the records and homes that were read, each page is taken in its newest version
-  from its home or a commit that counts, and the lost record is the newest that the rules above
-  give. None of those pages is from part of a commit unless a record is lost. Only a page with no
-  such version gets an old copy, and it gets the newest from a commit that's whole or that a link or
-  a home names, if there is one. A loss is counted just when a record is lost or a page has no such
-  version, whatever old copies there are. The catalog is rebuilt from all those pages and copies,
-  and no others. Each label keeps its item from the newest page that has it. Each item that's kept
-  goes on the page where it was found, within the reach of its label's first page. Reading the
-  sectors, passing the other steps' answers on, the lines and the exit code are only tested.
+- **Which pages are left.** Each page is taken in its newest version, from its home or a commit that
+  counts. Unless a record is lost, that commit is whole. The lost record is the newest that the
+  rules under "Rescuing a damaged disk" give.
+- **Old copies.** Only a page that would be lost gets one. It gets the newest from a commit that's
+  whole or that a link or a home names, if there is one. Any lost record or page counts as a loss,
+  even if the page has a copy, and nothing else does.
+- **Mending the catalog.** Of the disks that are found on those pages and copies, each label keeps
+  its description from the newest page. It stays on that page, and a search for the label goes that
+  far.
+
+The last three are proved one step at a time, so **that the new image really has those disks is only
+tested.** The proofs leave out telling good sectors from bad, reading the disks off a page, handing
+them from step to step, and what's written in the new image.
 
 ## What's only tested
 - That reported commits are never lost, that others are whole or absent, that a torn one never comes
@@ -230,7 +245,8 @@ particular, `scratch` will write over a spare that's held.
   `salvage` is tried with a kill, a power loss and a failing disk, beside other commands, and on the
   largest disk with every page full.
 - That `put` stores exactly the words that it's given.
-- The catalog, scripts, formatting a disk, the order of a sweep, and the report.
+- The catalog, scripts (even that a refused commit stops one), formatting a disk, the order of a
+  sweep, and the report.
 
 ## What's checked as it runs
 Indexes and sums that aren't proved to fit, such as the drive's clock, stop the program if they
