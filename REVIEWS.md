@@ -43,3 +43,40 @@ The examples start from `format` with no options.
 6. **A long `run` can't be piped into commands on the same image.** With 5,000 puts in the script,
    `floppy d.img run script | while read line; do floppy d.img get D1; done` hangs, because the
    script keeps its turn while it waits for its output to be read (NOTES.md).
+
+## 2027-01-09, at 3ec1987
+**No bug found.** This looked where the review above didn't, all on the built program:
+- The times and places that are printed. A separate model, written for this review, predicted every
+  line of `run`, `sweep` and `list`, every number of `report`, and `inspect`'s map. They matched on
+  about 3,700 disks and 277,000 steps, with ties, free seeks, full pages and forced sweeps.
+- About 900 runs of one script on a disk with a torn commit, each with a signal or an error at one
+  read, write, sync or lock. None lost a reported commit or showed part of one.
+- Long scripts and journals: a chain of 16,063 commits, 60,000 disks in one commit, 20,000 changes
+  to a full catalog, and 10,000 short idles with thousands of pages away. The slowest took 11 s.
+- An image that's renamed over or deleted during a `run` (it exits with 2), a wait of 70 s for a
+  turn, folders and devices as images, and the image as its own script.
+
+### For the owner to decide
+These follow on from the six above, and none breaks a rule as it's written. The examples start from
+`format` with no options.
+
+7. **One bad spare can make `salvage` drop a disk that's still whole in its home.** A longer
+   description can move a disk to another page, and if just the new page's entry goes bad, only the
+   removal is used. With LONG as 300 zeros, run `put P LONG`, `put DV short`, `sweep`,
+   `put DV LONG`, `put Z z` and `scratch 73:1`. `salvage` says that record 4 is lost and exits with
+   3, and the new image has no DV at all, though home 75:12 is healthy and has "DV short". README.md
+   warns of "part of a commit" and "an older description", but a reader wouldn't expect one edit to
+   cost a disk that was saved long before. In a catalog of 2,000 disks, 5 of 100 edits to 200 bytes
+   moved their disk. Should the older description be kept, or README.md give this limit?
+8. **One sector that the computer can't read stops a rescue,** as NOTES.md says. With an I/O error
+   at just one of its 1,440 sectors, `salvage` says "the system reported an error", exits with 2 and
+   saves nothing. That's how a real bad sector under the image would show. Should it count as a bad
+   sector, like one full of zeros?
+9. **A script whose lines end in a lone carriage return can do nothing, and succeed.** After
+   `tr '\n' '\r' < examples/evening.txt > mac.txt`, `run mac.txt` prints nothing, stores nothing
+   and exits with 0, because the whole file is taken for its first comment. Without a comment at the
+   top, such a script is refused.
+10. **Readers that overlap can keep a writer waiting for as long as they go on.** With six loops of
+    `check` on a disk of 255 tracks and 64 sectors, a `put` waited 14 s, until the loops were about
+    to end. Its message says to end the run that has the lock, and speaks of WASI and `.saving~`
+    files, though it only has to wait.
