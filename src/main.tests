@@ -766,3 +766,36 @@ test "the rescue that README.md shows" with scenarios {
     expect output_of("e check") == "found 17 disks\n" and output_of("e list") == whole
   })
 }
+
+// Runs a scene with a standard disk, d, that these commands have been run on.
+fn with_standard_disk(commands: [Text], scene: fn()) {
+  scenarios.run(main, autostart: false, files: [("s", evening.utf8_lossy())], () => {
+    _ = output_of("d format")
+    for command in commands { _ = output_of("d {command}") }
+    scene()
+  })
+}
+
+// Puts a sector back to the bytes that it had in an earlier image.
+fn restore(position: Size, earlier: [u8]) {
+  var bytes = image_bytes()
+  at = (1 + position) * 512
+  bytes[at..at + 512].copy_from(earlier[at..at + 512])
+  write_file("d", bytes)
+}
+
+test "a home that's put back to its older bytes isn't served, or saved" with scenarios {
+  with_standard_disk(["put A one", "sweep"], () => {
+    earlier = image_bytes()
+    for command in ["put A two", "sweep"] { _ = output_of("d {command}") }
+    restore(15, earlier)
+
+    expect run_command("d get A") == failure(3, "the disk is damaged: page 12 can't be read")
+    expect run_command("d salvage e") == CommandResult {
+      exit_code: 3,
+      stdout: "bad home at 0:15, so page 12 is taken from old commit 3\nsaved 1 disk\n",
+    }
+
+    expect output_of("e list") == "A two\n"
+  })
+}
