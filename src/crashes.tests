@@ -1,7 +1,7 @@
 // Runs the pager beside a plain list of pages, on a medium that fails in every way that it may.
 import io
 import random
-import ./disks { blank_disk, filled, page_of, random_shape, small_layout }
+import ./disks { Readable, blank_disk, filled, page_of, random_shape, small_layout }
 import ./drive { Address }
 import ./layout { Layout }
 import ./medium { Medium }
@@ -100,6 +100,12 @@ pub fn FailingMedium.cut_power(edit self) {
   @cached = @saved
 }
 
+// Whether a home looks out of date, or would if the power failed now.
+fn FailingMedium.has_old_home(self) -> Bool {
+  not Readable(@layout, @cached).old_homes().is_empty()
+    or not Readable(@layout, @saved).old_homes().is_empty()
+}
+
 fn pages_of(edit pager: Pager) -> List<Page> {
   List.filled_by(pager.page_count(), number => pager.read(u16(number)))
 }
@@ -167,6 +173,7 @@ fn crash_repeatedly(layout: Layout, seed: u32) {
     if rng.chance(0.6) { medium.cut_power() }
     seen = pages_on(edit medium)
     expect model.possible.has(seen)
+    expect not medium.has_old_home()
 
     // A commit that has been seen to be missing never comes back.
     while model.possible.last() != seen { _ = model.possible.pop() }
@@ -248,7 +255,10 @@ fn forget_repeatedly(layout: Layout, seed: u32) {
     }
 
     if rng.chance(0.2) { medium.cut_power() }
-    if rng.chance(0.2) { expect model.possible.has(pages_on(edit medium)) }
+    if rng.chance(0.2) {
+      expect model.possible.has(pages_on(edit medium))
+      expect not medium.has_old_home()
+    }
   }
 }
 

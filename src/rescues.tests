@@ -5,32 +5,20 @@ import random
 import ./bucket { Item }
 import ./catalog { Change, Refusal }
 import ./crashes { FailingMedium }
-import ./disks { random_shape, small_layout }
+import ./disks { Readable, random_shape, small_layout }
 import ./drive { Address }
 import ./layout { Layout }
 import ./medium { Medium, Memory }
 import ./mount
 import ./pager { Pager, TooLarge }
 import ./recovery { Damage }
-import ./sector { Entry, Sector, Serial, Version }
+import ./sector { Page, Sector, Serial, Version }
 import ./survey { Survey }
 import ./wording
 
 data Findings { lines: List<Text>, items: List<Item>, has_loss: Bool }
 
-// What a disk's readable sectors hold.
-data Readable {
-  checkpoints: List<Serial> = [],
-  entries: List<Entry> = [],
-  homes: List<Version> = [],
-}
-
 fn Readable.matters(self, serial: Serial) -> Bool { @checkpoints.all(other => other < serial) }
-
-fn Readable.is_whole(self, serial: Serial) -> Bool {
-  parts = @entries.filter(entry => entry.version.serial == serial)
-  parts.any(entry => entry.commit_size == parts.size)
-}
 
 fn Readable.names(self) -> List<Serial> {
   @entries.map(entry => entry.parent) + @homes.map(home => home.serial)
@@ -49,19 +37,26 @@ fn Readable.old_copy(self, page: Int) -> Version? {
     .max_by(version => version.serial)
 }
 
-// The rules of `check`, as its tickets word them, except that a torn commit gives no old copy.
-fn model(layout: Layout, sectors: [Sector], takes_copies: Bool = true) -> Findings {
-  var readable = Readable {}, bad = List<Address>()
-  for position, address in layout.shape.addresses() {
-    match sector.decode(sectors[position], address) {
-      none => bad.push(address)
-      some(:checkpoint(serial)) => readable.checkpoints.push(serial)
-      some(:entry(entry)) => readable.entries.push(entry)
-      some(:home(version)) => readable.homes.push(version)
-      some(:unused) => {}
-    }
+fn unreadable_places(layout: Layout, sectors: [Sector]) -> List<Address> {
+  layout.shape.addresses().filter(address => {
+    sector.decode(sectors[layout.shape.position(address)], address) is none
+  })
+}
+
+fn with_old_homes_scratched(layout: Layout, sectors: [Sector]) -> List<Sector> {
+  var scratched = copy sectors
+  for home in Readable(layout, sectors).old_homes() {
+    scratched[layout.shape.position(layout.homes[home.number])] = sector.wiped
   }
 
+  scratched
+}
+
+// The rules of `check`, as its tickets word them, except that a torn commit gives no old copy.
+fn model(layout: Layout, sectors: [Sector], takes_copies: Bool = true) -> Findings {
+  scratched = with_old_homes_scratched(layout, sectors)
+  readable = Readable(layout, scratched)
+  bad = unreadable_places(layout, scratched)
   var versions = readable.homes + readable.entries
     .map(entry => entry.version)
     .filter(version => readable.counts(version.serial))
@@ -145,7 +140,8 @@ fn listed(layout: Layout, sectors: [Sector]) -> List<Item>? {
   }
 }
 
-fn check_rescue(layout: Layout, sectors: [Sector], latest: [Item], committed: [Item]) {
+// Returns what `salvage` finds, and the disks in its new image.
+fn check_against_model(layout: Layout, sectors: [Sector]) -> (Survey, List<Item>) {
   found = with Medium = Memory { sectors } { Survey(layout) }
   pages = found.buckets.map(page => bucket.encode(page))
   saved = with Medium = Memory { sectors: mount.format(layout, pages) } {
@@ -158,6 +154,11 @@ fn check_rescue(layout: Layout, sectors: [Sector], latest: [Item], committed: [I
   expect found.disk_count() == saved.size
   expect Findings { lines: wording.damage(found), items: saved, has_loss: found.has_loss() }
     == model(layout, sectors)
+  (found, saved)
+}
+
+fn check_rescue(layout: Layout, sectors: [Sector], latest: [Item], committed: [Item]) {
+  (found, saved) = check_against_model(layout, sectors)
 
   // No loss is hidden, and nothing is made up.
   expect found.has_loss() or not found.bad_spares.is_empty() or saved == latest
@@ -172,8 +173,47 @@ fn check_rescue(layout: Layout, sectors: [Sector], latest: [Item], committed: [I
   expect without.lines.any(line => line.contains("so page")) or saved == without.items
 }
 
+// Returns each page as a command would get it, or none where it's told of damage.
+fn served(layout: Layout, sectors: [Sector]) -> List<Page?> {
+  with Medium = Memory { sectors } {
+    var pager = Pager.open(layout, :read_only) catch Damage(_) { return [] }
+    List.filled_by(pager.page_count(), number => {
+      pager.read(u16(number)) catch Damage(_) { return none }
+    })
+  }
+}
+
+// `restored` is `current`, with some homes put back to what they held before.
+fn check_restored(
+  layout: Layout,
+  current: [Sector],
+  restored: [Sector],
+  latest: [Item],
+  committed: [Item],
+) {
+  expect served(layout, restored) == served(layout, with_old_homes_scratched(layout, restored))
+  (_, saved) = check_against_model(layout, restored)
+  expect saved.all(item => committed.has(item))
+
+  // If the spares give all of them away, no old page is served and no loss is hidden.
+  var noticed = copy current
+  for home in Readable(layout, restored).old_homes() {
+    position = layout.shape.position(layout.homes[home.number])
+    noticed[position] = restored[position]
+  }
+
+  right = served(layout, current)
+  for number, page in served(layout, noticed) { expect page is none or page == right[number] }
+  check_rescue(layout, noticed, latest, committed)
+}
+
+fn random_position(layout: Layout, places: [Address], edit rng: random.Rng) -> Size {
+  layout.shape.position(places[rng.below(places.size)])
+}
+
 fn rescue_repeatedly(layout: Layout, seed: u32) {
   var rng = random.new(seed), medium = FailingMedium(layout, seed), history = History {}
+  var earlier: List<List<Sector>> = [medium.cached]
   for _ in 0..12 {
     medium.operations_left = rng.below(25)
     with Medium = edit medium {
@@ -187,25 +227,39 @@ fn rescue_repeatedly(layout: Layout, seed: u32) {
     latest = listed(layout, medium.cached) else panic("a crash did damage")
     committed = history.committed + latest
 
-    // What a crash leaves is no loss.
+    // What a crash leaves is no loss, and a home is only bad if it was torn.
     found = with Medium = Memory { sectors: medium.cached } { Survey(layout) }
     expect not found.has_loss()
+    expect found.bad_homes.all(home => unreadable_places(layout, medium.cached).has(home.address))
     expect found.buckets.flat_map(page => page.items).sorted_by(item => item.label[..]) == latest
 
     for _ in 0..4 {
       var damaged = copy medium.cached
       for _ in 0..[1, 2, 4, damaged.size][rng.below(4)] {
         places = if rng.chance(0.5) { layout.spares } else { layout.homes }
-        damaged[layout.shape.position(places[rng.below(places.size)])] = sector.wiped
+        damaged[random_position(layout, places, edit rng)] = sector.wiped
       }
 
       check_rescue(layout, damaged, latest, committed)
     }
 
+    var current = copy medium.cached
+    if rng.chance(0.3) {
+      current[random_position(layout, layout.spares, edit rng)] = sector.wiped
+    }
+
+    var restored = copy current
+    for _ in 0..[1, 4, layout.homes.size][rng.below(3)] {
+      home = random_position(layout, layout.homes, edit rng)
+      restored[home] = earlier[rng.below(earlier.size)][home]
+    }
+
+    check_restored(layout, current, restored, latest, committed)
+    earlier.push(medium.cached)
+
     // Sometimes a spare goes bad for good, and the disk stays in use if recovery accepts it.
     var worn = copy medium.cached
-    position = layout.shape.position(layout.spares[rng.below(layout.spares.size)])
-    worn[position] = sector.wiped
+    worn[random_position(layout, layout.spares, edit rng)] = sector.wiped
     if rng.chance(0.3) and listed(layout, worn) is not none {
       history.committed = committed
       medium.cached = worn
