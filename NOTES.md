@@ -22,13 +22,15 @@
 8. A `put` that has a label and exits with 0 has stored exactly the words that it was given.
 9. A commit that's dropped for an unreadable spare is never dropped without the warning.
 10. Salvage never hides a loss. Unless it exits with 3 or gives the warning, the new image has
-    exactly the catalog that was last committed.
+    exactly the catalog that was last committed, apart from a home that went back unnoticed.
 11. Every description in the new image is one that was committed for that label.
 12. `check` and `salvage` never change the image that they read.
 13. `salvage` never replaces a file, or leaves part of one under the new image's name.
 14. An old copy only ever stands in for a page that would otherwise be lost.
 15. Every label that `salvage` would save without old copies is still saved, and is listed once.
 16. An old copy never changes the exit code of `check` or `salvage`. Its page is still a loss.
+17. No power cut, kill or failed write makes a home look out of date, and looking for one changes no
+    simulated time on a healthy disk.
 
 ## Other rules
 - Every command but `format`, `scratch`, `check` and `salvage` starts by recovering, with the head
@@ -99,5 +101,7 @@
 - Runs on one image take turns, apart from those that only read it. A script keeps its turn while
   it waits for its output to be read.
 - The computer's own disk is trusted not to change, in a power cut, bytes that a write left the
-  same, and not to put a sector that was synced back to what it held before. If it does that to a
-  home, the old page is served with no error.
+  same, and not to put a sector that was synced back to what it held before. README.md says when
+  that's noticed of a home.
+- Within one run, a home that's out of date stays so, even if the spare that showed it is reused. A
+  home is also refused if it's older than what that run has swept there.

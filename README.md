@@ -74,6 +74,13 @@ standard error, before it changes anything:
 
 `put`, `remove`, `sweep` and `run` then make those spares free again, so the warning isn't repeated.
 
+## If a home goes back to older bytes
+A home is *out of date* if a readable spare has a newer version of its page, from a whole commit
+that's older than the newest readable checkpoint. Every command treats such a home like a scratched
+one. **Otherwise a home that's been put back goes unnoticed,** and its old page is served and
+salvaged without a word. Spares are reused, so even a home that's noticed today may not be after
+more commits. Salvage the disk before you write to it again.
+
 ## Rescuing a damaged disk
 Start with a new catalog, and damage one home and one commit:
 
@@ -120,8 +127,9 @@ Either way, every description in the new image is one that you committed for tha
 commit that a power cut tore never comes back.
 
 If `salvage` exits with 0 and gives no warning, the new image has exactly the catalog that you last
-committed. But once a writer has warned you and dropped a last commit (above), that commit has left
-no trace, and `salvage` can't warn of it again.
+committed, with two exceptions (both above). A home may have gone back unnoticed. And once a writer
+has warned you and dropped a last commit, that commit has left no trace, and `salvage` can't warn of
+it again.
 
 What's left is worked out like this:
 - Only records newer than every readable checkpoint matter, or all of them if none is readable.
@@ -148,7 +156,8 @@ What's left is worked out like this:
   newest whole commit back to a checkpoint. Whatever isn't on that chain is stale.
   A command that may write then frees any torn spare in three writes, so that no other torn write
   can complete it. It clears one byte that every record needs, wipes the rest, and marks it
-  unused.
+  unused. Stale commits also say how new each home has to be (src/swept.stet), which takes no extra
+  reads.
 - **The catalog** (src/catalog.stet) is a hash table with a bucket in each page.
 - **Checking and salvaging** do no recovery. They read every sector (src/survey.stet), judge each
   commit by itself (src/remains.stet), and mend the hash table without moving any disk to another
@@ -184,9 +193,10 @@ over a spare that's held.
   none.
 - **Stale pages.** A page that's away is served in its newest version in the journal, and only that
   version is written to its home. Any other page is served from its own home, and only if the sector
-  decodes, has the page's number, and is no newer than the chain. If any spare is unreadable,
-  recovery first checks that no readable home is newer than the chain. That a home never goes back
-  to an older version, from one run to the next, is only tested.
+  decodes, has the page's number, is no newer than the chain, and isn't out of date by the spares
+  that recovery read. If any spare is unreadable, recovery first checks that no readable home is
+  newer than the chain. That the pager never takes a home back to an older version, from one run to
+  the next, is only tested.
 - **A commit** writes one entry for each of its pages, with a serial past all that recovery found,
   and a link to the record before. It only returns after a sync has followed its last write.
 - **Failures.** The pager never passes over a write or a sync that failed, even as it opens, and
@@ -215,8 +225,8 @@ These hold for `scratch`, `check` and `salvage`:
   file, and prints nothing on standard output until that has succeeded. Reading the disk logs one
   line if it finds a bad spare, and otherwise none.
 - **Which pages are left.** Each page is taken in its newest version, from its home or a commit that
-  counts. Unless a record is lost, that commit is whole. The lost record is the newest that the
-  rules under "Rescuing a damaged disk" give.
+  counts. Unless a record is lost, that commit is whole. No home that's out of date is used. The
+  lost record is the newest that the rules under "Rescuing a damaged disk" give.
 - **Old copies.** Only a page that would be lost gets one. It gets the newest from a commit that's
   whole or that a link or a home names, if there is one. Any lost record or page counts as a loss,
   even if the page has a copy, and nothing else does.
@@ -236,6 +246,7 @@ them from step to step, and what's written in the new image.
   left in memory may be dropped at any read. The real commands are tried with a kill, a power loss
   and a failing disk at their file operations, and two at a time.
 - That one damaged sector is reported or does no harm, unless it's in the last commit (above).
+- That no crash makes a home look out of date, and that one that is acts just like a scratched one.
 - That the head and the clock are right through a whole run, and how ties are broken. A slow model
   with its own head and clock follows the pager on many shapes of disk, with each kind of journal.
 - That salvage hides no loss, saves only descriptions that were committed, and brings back no torn

@@ -799,3 +799,20 @@ test "a home that's put back to its older bytes isn't served, or saved" with sce
     expect output_of("e list") == "A two\n"
   })
 }
+
+test "every command treats a home that's out of date like a scratched one" with scenarios {
+  command = each(Opening.all.map(it => copy it.arguments) + ["d check", "d salvage e"])
+  with_disk(() => {
+    earlier = image_bytes()
+    _ = output_of("d sweep")
+    restore(8, earlier)  // This is the home of the page that has A.
+    restored = image_bytes()
+    outcome = run_command(command, input: "get B\nput A Frontier")
+    saved = read_file_bytes("e")
+
+    write_file("d", restored)
+    _ = output_of("d scratch 2:0")
+    expect run_command(command.replace(" e", " f"), input: "get B\nput A Frontier") == outcome
+    expect read_file_bytes("f") == saved
+  })
+}

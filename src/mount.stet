@@ -5,6 +5,7 @@ import ./medium { Medium }
 import ./recovery { Damage, Record, Records, Scan, are_pages_of, is_chain, serial_in }
 import ./sector { Contents, Page, PageNumber, Sector, Serial, Version }
 import ./spares { Spares }
+import ./swept { Swept, is_out_of_date }
 
 // Returns the sectors of a disk whose pages are all home, and whose journal is just a checkpoint.
 // Even an unused spare has a checksum, so that one that's been wiped can be told from it.
@@ -30,6 +31,7 @@ pub type Mount {
   pub readonly unreadable: List<Address>,  // spares that are torn or damaged
   pub readonly spares: Spares,
   pub readonly away: Map<PageNumber, Version>,
+  pub readonly swept: Swept,
   pub readonly scan: Scan,
 }
   // No readable spare has a serial past the newest record's.
@@ -76,6 +78,15 @@ pub fn recover(layout: Layout) -> Mount {
     has_checked_homes(layout, result.chain[0].serial)
   }
 
+  // It knows every home that the spares show to be out of date, and suspects no other.
+  claim if succeeds {
+    any Records.new(scan) returned records {
+      scan == result.scan and every home: Version {
+        result.swept.is_newer_than(home) == is_out_of_date(home, records)
+      }
+    }
+  }
+
   // An unreadable spare may have held the last commit, so no caller gets to go on without it until
   // the user has been warned. A disk that's refused gets no warning.
   claim if succeeds { Log.line.calls.size == min(result.unreadable.size, 1) }
@@ -104,7 +115,8 @@ pub fn recover(layout: Layout) -> Mount {
     fail Damage.bad_record(tip)
   }
 
-  found = Mount { drive, chain, newest: records.newest(), unreadable, spares, away, scan }
+  swept = Swept(records)
+  found = Mount { drive, chain, newest: records.newest(), unreadable, spares, away, swept, scan }
   if not found.unreadable.is_empty() { warn(found.unreadable.size) }
   found
 }

@@ -7,6 +7,7 @@ import ./mount { Mount }
 import ./recovery { Damage, serial_in }
 import ./sector { Contents, Entry, Page, PageNumber, Sector, Serial, Version }
 import ./spares { Spares }
+import ./swept { Swept }
 
 // If a write or a sync fails, drop the pager and open another, which finds out what the disk holds.
 pub type Pager {
@@ -16,6 +17,7 @@ pub type Pager {
   pub readonly spares: Spares,
   // The pages that are newer in the journal than at home. No others are kept in memory.
   pub readonly away: Map<PageNumber, Version>,
+  swept: Swept,         // how new each home has to be
   tip: Serial,          // the record that the next commit links back to
   last_serial: Serial,  // the highest on the disk, which is past `tip` if a commit was cut short
 }
@@ -39,6 +41,13 @@ pub type Pager {
       @away.get(number) == version
         or went_home(old @layout, version)
         or (@away.get(number) is some(newer) and newer.serial > version.serial)
+    }
+  }
+
+  // A home that's out of date stays so.
+  claim every method {
+    every home: Version {
+      if (old @swept).is_newer_than(home) { @swept.is_newer_than(home) }
     }
   }
 
@@ -103,6 +112,7 @@ pub fn Pager.open(layout: Layout, access: Access = :read_write) -> Pager {
       scanned == layout
         and result.layout == layout
         and result.away == found.away
+        and identical(result.swept, found.swept)
         and result.spares.held == found.spares.held
         and result.tip == found.chain[0].serial
         and result.last_serial == found.newest.serial
@@ -148,6 +158,7 @@ pub fn Pager.open(layout: Layout, access: Access = :read_write) -> Pager {
     drive: found.drive,
     spares: found.spares,
     away: found.away,
+    swept: found.swept,
     tip: found.chain[0].serial,
     last_serial: found.newest.serial,
   }
@@ -251,13 +262,15 @@ pub fn Pager.read(edit self, number: PageNumber) -> Page {
 
   claim if (old @away).get(number) is some(version) { succeeds and result == version.page }
 
-  // Any other page comes from its own home, and never from a commit that recovery didn't find.
+  // Any other page comes from its own home, never from a commit that recovery didn't find, and
+  // never if a newer version is known to have gone there.
   claim if succeeds and not @away.has(number) {
     any mount.read(_, _, address) returned contents {
       address == @layout.homes[number]
         and contents is some(:home(version))
         and version.number == number
         and version.serial <= @tip
+        and not @swept.is_newer_than(version)
         and result == version.page
     }
   }
@@ -265,7 +278,10 @@ pub fn Pager.read(edit self, number: PageNumber) -> Page {
   if @away.get(number) is some(version) { return version.page }
   some(:home(version)) =
     mount.read(edit @drive, @layout, @layout.homes[number]) else fail Damage.bad_page(number)
-  if version.number != number or version.serial > @tip { fail Damage.bad_page(number) }
+  if version.number != number or version.serial > @tip or @swept.is_newer_than(version) {
+    fail Damage.bad_page(number)
+  }
+
   version.page
 }
 
@@ -342,7 +358,14 @@ pub fn Pager.commit(edit self, pages: Map<PageNumber, Page>) -> Receipt {
 
   Medium.sync()
   @tip = serial
-  for number, page in pages { @away[number] = Version { number, serial, page } }
+  for number, page in pages {
+    invariant every done, written in pages {
+      _rest.has(done) or @away.get(done) == Version { number: done, serial, page: written }
+    }
+
+    @away[number] = Version { number, serial, page }
+  }
+
   Receipt { serial, addresses, journal_us: @drive.now - began, forced_sweep }
 }
 
@@ -415,6 +438,7 @@ fn Pager.carry_home(edit self, number: PageNumber) {
   claim if succeeds { @drive.now == (old @drive).end_of(@layout.homes[number]) }
 
   @write(@layout.homes[number], :readable(:home(@away[number])))
+  @swept.add([@away[number]])
   _ = @away.swap_remove(number)
 }
 

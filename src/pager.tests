@@ -234,6 +234,17 @@ test "a home from a commit that the journal doesn't have is damage" {
   expect reopened(2) == page_of(0)
 }
 
+test "a home that's put back is damage, to the pager that swept it and to the next" {
+  var pager = Pager.open(small_layout())
+  home = small_shape.position(pager.layout.homes[1])
+  earlier = Medium.read(home)
+  _ = pager.commit(filled([1], 1))
+  _ = pager.sweep()
+  Medium.write(home, earlier)
+  expect pager.read(1) fails Damage.bad_page(1)
+  expect reopened(1) fails Damage.bad_page(1)
+}
+
 test "a home with a good checksum but the wrong contents is damage" {
   version = Version { number: 1, serial: 0, page: page_of(1) }
   contents: Contents = each(

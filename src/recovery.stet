@@ -150,6 +150,18 @@ pub fn Records.newest(self) -> read Record {
   @by_serial[serial]
 }
 
+pub fn Records.newest_checkpoint(self) -> Serial? {
+  claim if result is some(serial) {
+    @by_serial.get(serial) is some(record) and record.parent is none
+  }
+
+  claim every serial, record in @by_serial {
+    if record.parent is none { result is some(newest) and serial <= newest }
+  }
+
+  @by_serial.filter_map((serial, record) => if record.parent is none { serial } else { none }).max()
+}
+
 // Whether these records are whole, and link back in order to a checkpoint. They start at the newest
 // record, or at that one's parent if it was cut short.
 pub spec fn is_chain(chain: [Record], newest: Record) -> Bool {

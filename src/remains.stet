@@ -59,8 +59,12 @@ pub fn Remains.new(records: Records, homes: [Version]) -> Remains {
   }
 
   saved = once_whole(records, homes)
-  checkpoint = newest_checkpoint(records)
+  checkpoint = records.newest_checkpoint()
   counted = saved.filter(record => is_after(record.serial, checkpoint))
+  prove every record in counted {
+    records.by_serial.get(record.serial) == record and counts(record, records, homes)
+  }
+
   pages = recovery.replay(homes + counted.flat_map(record => record.versions))
   copies = saved.flat_map(record => record.versions).filter(it => not pages.has(it.number))
   old_copies = recovery.replay(copies)
@@ -88,15 +92,9 @@ fn newest_lost(records: Records, homes: [Version]) -> Serial? {
     if is_lost(serial, records, homes) { result is some(newest) and serial <= newest }
   }
 
-  checkpoint = newest_checkpoint(records)
+  checkpoint = records.newest_checkpoint()
   named = named_serials(records, homes).keys()
   named.filter(serial => is_after(serial, checkpoint) and not has_whole(records, serial)).max()
-}
-
-fn newest_checkpoint(records: Records) -> Serial? {
-  claim every serial: Serial { is_after(serial, result) == matters(serial, records) }
-
-  records.by_serial.values().filter(record => record.parent is none).map(it => it.serial).max()
 }
 
 fn named_serials(records: Records, homes: [Version]) -> Set<Serial> {

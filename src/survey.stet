@@ -8,6 +8,7 @@ import ./rebuild
 import ./recovery { Records, Scan }
 import ./remains { Remains }
 import ./sector { Contents, PageNumber, Serial, Version }
+import ./swept { Swept, is_out_of_date }
 
 pub type Survey {
   pub readonly bad_spares: List<Address>,
@@ -24,6 +25,11 @@ pub type Fate = in_journal | old_copy(Serial) | lost
 pub fn Survey.new(layout: Layout) -> Survey {
   claim never uses Medium except [Medium.read]
   claim if succeeds { Log.line.calls.size == min(result.bad_spares.size, 1) }
+
+  // A home that's out of date is never used.
+  claim before Remains.new(records, homes) {
+    every home in homes { not is_out_of_date(home, records) }
+  }
 
   // What the rules find is passed on, and no page goes missing without a word.
   claim if succeeds {
@@ -55,8 +61,9 @@ pub fn Survey.new(layout: Layout) -> Survey {
   }
 
   scan = read_spares(layout)
-  homes = read_homes(layout)
-  remains = Remains(Records(scan), homes.values())
+  records = Records(scan)
+  homes = read_homes(layout, Swept(records))
+  remains = Remains(records, homes.values())
   bad_homes = find_bad_homes(layout, homes, remains)
   bad_spares = layout.spares.filter(address => not scan.has(address))
   if not bad_spares.is_empty() { mount.warn(bad_spares.size) }
@@ -101,14 +108,18 @@ fn without_disputes(take scan: Scan) -> Scan {
   scan
 }
 
-fn read_homes(layout: Layout) -> Map<PageNumber, Version> {
+// Leaves out the homes that are torn, damaged or out of date.
+fn read_homes(layout: Layout, swept: Swept) -> Map<PageNumber, Version> {
   claim if succeeds {
-    every number, version in result { version.number == number }
+    every number, version in result {
+      version.number == number and not swept.is_newer_than(version)
+    }
   }
 
   var homes = Map<PageNumber, Version>()
   for number, address in layout.homes {
     some(:home(version)) = read(layout, address) else continue
+    if swept.is_newer_than(version) { continue }
     if version.number == number and is_catalog_page(layout, version) {
       homes[version.number] = version
     }
