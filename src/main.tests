@@ -816,3 +816,17 @@ test "every command treats a home that's out of date like a scratched one" with 
     expect read_file_bytes("f") == saved
   })
 }
+
+test "a disk that a damaged commit was moving keeps its older description" with scenarios {
+  long = "0".repeat(300)
+  commands = ["put P {long}", "put DV short", "sweep", "put DV {long}", "put Z z", "scratch 73:1"]
+  with_standard_disk(commands, () => {
+    lines = "bad spare at 73:1\nrecord 4 is lost, so changes up to it may be missing\n"
+    for (command, verb) in [("d check", "found"), ("d salvage e", "saved")] {
+      expect run_command(command)
+        == CommandResult { exit_code: 3, stdout: "{lines}{verb} 3 disks\n", stderr: warning }
+    }
+
+    expect output_of("e list") == "DV short\nP {long}\nZ z\n"
+  })
+}
