@@ -5,7 +5,7 @@ import random
 import ./bucket { Item }
 import ./catalog { Change, Refusal }
 import ./crashes { FailingMedium }
-import ./disks { Readable, random_shape, small_layout }
+import ./disks { Readable, blank_disk, random_shape, small_layout }
 import ./drive { Address }
 import ./layout { Layout }
 import ./medium { Medium, Memory }
@@ -37,6 +37,38 @@ fn Readable.old_copy(self, page: Int) -> Version? {
     .max_by(version => version.serial)
 }
 
+fn items_in(version: Version) -> List<Item> {
+  (bucket.decode(version.page) else panic("no bucket")).items
+}
+
+// An item, and the version of a page that has it.
+type Placed = (Item, Version)
+
+// What the entries of commits that count, but aren't whole, took off their pages.
+fn Readable.taken_off(self, versions: [Version]) -> List<Placed> {
+  var taken = List<Placed>()
+  for entry in @entries.map(entry => entry.version) {
+    if not @counts(entry.serial) or @is_whole(entry.serial) { continue }
+    earlier = versions.filter(it => it.number == entry.number and it.serial < entry.serial)
+    previous = earlier.max_by(it => it.serial) else continue
+    for item in items_in(previous) {
+      if items_in(entry).all(it => it.label != item.label) { taken.push((item, previous)) }
+    }
+  }
+
+  taken.sorted_by(((item, version)) => (item.label[..], -Int(version.serial)))
+}
+
+fn keep_what_fits(take saved: Map<Text, Placed>, taken: [Placed]) -> Map<Text, Placed> {
+  for (item, version) in taken {
+    neighbors = saved.values().filter(it => it.1.number == version.number).map(it => it.0)
+    size = (neighbors + [item]).sum(it => "{it.line()}\n".size)
+    if not saved.has(item.label) and size <= 478 { saved[item.label] = (item, version) }
+  }
+
+  saved
+}
+
 fn unreadable_places(layout: Layout, sectors: [Sector]) -> List<Address> {
   layout.shape.addresses().filter(address => {
     sector.decode(sectors[layout.shape.position(address)], address) is none
@@ -60,6 +92,7 @@ fn model(layout: Layout, sectors: [Sector], takes_copies: Bool = true) -> Findin
   var versions = readable.homes + readable.entries
     .map(entry => entry.version)
     .filter(version => readable.counts(version.serial))
+  taken = readable.taken_off(versions)
   var lines = List<Text>()
   for address in bad {
     place = "{address.track}:{address.sector}"
@@ -78,13 +111,13 @@ fn model(layout: Layout, sectors: [Sector], takes_copies: Bool = true) -> Findin
     }
   }
 
-  var items = Map<Text, Item>()
+  var found = Map<Text, Placed>()
   for version in versions.sorted_by(version => version.serial) {
     if versions.any(it => it.number == version.number and it.serial > version.serial) { continue }
-    for item in (bucket.decode(version.page) else panic("no bucket")).items {
-      items[item.label] = item
-    }
+    for item in items_in(version) { found[item.label] = (item, version) }
   }
+
+  items = keep_what_fits(found, taken).values().map(it => it.0)
 
   lost =
     readable.names().filter(serial => readable.matters(serial) and not readable.is_whole(serial))
@@ -94,7 +127,7 @@ fn model(layout: Layout, sectors: [Sector], takes_copies: Bool = true) -> Findin
 
   Findings {
     lines,
-    items: items.values().sorted_by(item => item.label[..]),
+    items: items.sorted_by(item => item.label[..]),
     has_loss: lines.any(line => line.contains("is lost") or line.contains("old commit")),
   }
 }
@@ -273,4 +306,36 @@ test "after crashes and damage, salvage follows its rules and hides no loss" (se
   var rng = random.new(seed)
   rescue_repeatedly(small_layout(), seed)
   rescue_repeatedly(Layout(random_shape(edit rng), :scattered), seed)
+}
+
+// Changes one description at a time, so that disks move, and loses each entry of each change.
+fn lose_each_entry(layout: Layout, seed: u32) {
+  var rng = random.new(seed), disk = blank_disk(layout), labels = Set<Text>()
+  var pager = with Medium = edit disk { Pager.open(layout) }
+  for _ in 0..40 {
+    item = Item("d{rng.below(12)}", "x".repeat(1 + rng.below(400)))
+    entries = with Medium = edit disk {
+      if rng.chance(0.3) { _ = pager.sweep() }
+      receipt = catalog.apply(edit pager, [:put(item)]) catch Refusal(_) { continue }
+
+      // A later commit shows that this one wasn't torn.
+      _ = pager.commit(Map.of_pairs([(u16(0), pager.read(0))]))
+      receipt?.addresses else []
+    }
+
+    for entry in entries {
+      var damaged = copy disk.sectors
+      damaged[layout.shape.position(entry)] = sector.wiped
+      found = with Medium = Memory { sectors: damaged } { Survey(layout) }
+      expect labels.all(label => found.buckets.any(page => page.find(label) is not none))
+    }
+
+    _ = labels.add(item.label)
+  }
+}
+
+test "whichever entry of an edit is lost, every disk from before it is saved" (seed: u32) {
+  var rng = random.new(seed)
+  lose_each_entry(small_layout(), seed)
+  lose_each_entry(Layout(random_shape(edit rng), :scattered), seed)
 }
