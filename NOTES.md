@@ -93,6 +93,9 @@
 - A page that would be lost is taken from its old copy with the highest serial, and its line gives
   that serial, even if the copy has no disks. For a label that's on two pages, a copy is as new as
   its serial. A spare that's reported as bad gives no copy.
+- Disks that part of a commit took off a page are kept after any old copies have been taken. If that
+  would crowd out one that's kept without old copies, rule 15 comes first: all those that are kept
+  without them go in, and then the rest in order of label.
 - `salvage` leaves each disk on the page where it was found, and a lost page with no old copy is
   empty. The new image's serials start again from 0.
 - `salvage` saves as `format` does, by renaming a hidden file beside the new image. A kill or a

@@ -119,6 +119,10 @@ GAME-04's description:
 **Nothing can tell what a lost record held.** So the new image may then have part of a commit, an
 older description, or a disk that you had removed.
 
+**A disk that part of a commit took off its page is kept,** with the description that it had before.
+It may have been moving to a page whose entry is lost, and nothing can tell that from a removal. So
+a disk that you removed may come back this way, and one that its page has no room for is left out.
+
 **An old copy may be out of date,** so the exit code is still 3. It too may give the new image an
 older description, a disk that you had removed or part of a commit, and it lacks any disk that came
 to its page later.
@@ -142,6 +146,10 @@ What's left is worked out like this:
   have been torn, so it's passed over, even though a text search of the image finds it.
 - A label that's then on two pages has its description from the newer. A copy is as new as its
   serial.
+- Each readable entry of a commit that counts but isn't whole is compared with its page's previous
+  readable version, from the home or a commit that counts. A label that's in that version, isn't in
+  the entry and wouldn't otherwise be saved is kept on that page with that description, if there's
+  still room. Labels go in order, and each tries its newest description first.
 - A record that matters is lost if a link or a home names it and it isn't whole. Only the newest of
   those gets a line.
 
@@ -233,8 +241,11 @@ These hold for `scratch`, `check` and `salvage`:
 - **Mending the catalog.** Of the disks that are found on those pages and copies, each label keeps
   its description from the newest page. It stays on that page, and a search for the label goes that
   far.
+- **Disks that part of a commit took off a page.** They're only looked for if a record is lost, and
+  only in a home or a commit that counts. Keeping them changes none of the disks that were found.
+  Which of them are kept, and that they fit, is only tested.
 
-The last three are proved one step at a time, so **that the new image really has those disks is only
+The last four are proved one step at a time, so **that the new image really has those disks is only
 tested.** The proofs leave out telling good sectors from bad, reading the disks off a page, handing
 them from step to step, and what's written in the new image.
 
@@ -250,7 +261,8 @@ them from step to step, and what's written in the new image.
 - That the head and the clock are right through a whole run, and how ties are broken. A slow model
   with its own head and clock follows the pager on many shapes of disk, with each kind of journal.
 - That salvage hides no loss, saves only descriptions that were committed, and brings back no torn
-  commit, that old copies cost no label, and that its disks fit, are listed once and can be found.
+  commit, that old copies cost no label, that one lost entry of an edit costs no earlier disk while
+  its page has room, and that its disks fit, are listed once and can be found.
   On many shapes of disk, catalogs go through crashes and then damage, and what's saved is compared
   with what was committed and with a slow model of the rules, with and without old copies. The real
   `salvage` is tried with a kill, a power loss and a failing disk, beside other commands, and on the

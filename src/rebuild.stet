@@ -2,22 +2,72 @@
 import ./bucket { Bucket, Item }
 import ./catalog { first_page }
 import ./recovery { Damage }
+import ./remains { Remains, Remnant }
 import ./sector { PageNumber, Serial, Version }
 
 // An item, and the version of a page that has it.
 data Sighting { item: Item, number: PageNumber, serial: Serial }
 
-// Returns a bucket for each page, with every label that these versions have, once.
+// Returns a bucket for each page, with every label that the pages and old copies have, once, and
+// then as many as fit of those that were displaced.
 //
 // Each item stays on the page where it was found, so they all fit. Putting them in afresh could
 // pack them worse, and leave no room for the last.
-pub fn buckets(versions: [Version], page_count: Size) -> List<Bucket> {
-  sightings = versions.flat_map(version => {
+pub fn buckets(remains: Remains, page_count: Size) -> List<Bucket> {
+  found = newest_of(sightings_in(remains.pages.values() + remains.old_copies.values()))
+  if remains.remnants.is_empty() { return place(found.values(), page_count) }
+
+  displaced = displaced_by(remains.remnants)
+  var kept = add_what_fits(found, displaced)
+
+  // If an old copy has one displaced label, its room may go to a larger item that then crowds out a
+  // third. But an old copy must never cost a label, so then those that fit without copies go first.
+  without_copies = add_what_fits(newest_of(sightings_in(remains.pages.values())), displaced)
+  if without_copies.any((label, _) => not kept.has(label)) {
+    kept = add_what_fits(found, without_copies.values() + displaced)
+  }
+
+  place(kept.values(), page_count)
+}
+
+fn sightings_in(versions: [Version]) -> List<Sighting> {
+  versions.flat_map(version => {
     found = bucket.decode(version.page) else fail Damage.bad_page(version.number)
     found.items.map(item => Sighting { item, number: version.number, serial: version.serial })
   })
+}
 
-  place(newest_of(sightings).values(), page_count)
+// The items that these entries took off their pages, in order of label and then newest first. Each
+// was either removed, or moved to a page whose entry may be lost, and nothing can tell which.
+fn displaced_by(remnants: [Remnant]) -> List<Sighting> {
+  displaced = remnants.flat_map(remnant => {
+    stayed = Set.of(sightings_in([remnant.entry]).map(seen => seen.item.label))
+    sightings_in([remnant.previous]).filter(seen => not stayed.has(seen.item.label))
+  })
+
+  displaced.sorted_by(seen => (seen.item.label[..], ~seen.serial))
+}
+
+// Takes each of the others in turn, if its label is still missing and its page has room.
+fn add_what_fits(found: Map<Text, Sighting>, others: [Sighting]) -> Map<Text, Sighting> {
+  claim every label, seen in found { result.get(label) == seen }
+  claim every label, seen in result {
+    found.get(label) == seen or (seen.item.label == label and others.has(seen))
+  }
+
+  var kept = found, pages = Map<PageNumber, Bucket>()
+  for _, seen in found {
+    pages.get_or_insert(seen.number, Bucket {}).items.push(seen.item)
+  }
+
+  for seen in others {
+    edit page = pages.get_or_insert(seen.number, Bucket {})
+    if kept.has(seen.item.label) or not page.has_room_for(seen.item) { continue }
+    page.items.push(seen.item)
+    kept[seen.item.label] = seen
+  }
+
+  kept
 }
 
 // A label is on two pages if it moved, and the change to the page that it left was lost.

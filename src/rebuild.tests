@@ -11,15 +11,70 @@ fn version(number: PageNumber, serial: Serial, items: [Item]) -> Version {
   Version { number, serial, page: bucket.encode(Bucket { reach: 9, items }) }
 }
 
+fn left(pages: [Version], remnants: [Remnant] = [], old_copies: [Version] = []) -> Remains {
+  Remains {
+    pages: Map.of(pages, page => (page.number, page)),
+    old_copies: Map.of(old_copies, page => (page.number, page)),
+    remnants,
+    lost_record: none,
+  }
+}
+
+fn items_of(remains: Remains) -> List<List<Item>> { buckets(remains, 3).map(page => page.items) }
+
+// An item that takes this many of a page's 478 bytes.
+fn sized(label: Str, size: Size) -> Item { Item(label, "x".repeat(size - label.size - 2)) }
+
 test "a label that's on several pages is kept on the newest" {
   (older, newer, other) = (Item("a", "old"), Item("a", "new"), Item("b", "other"))
   var versions = [version(0, 3, [older, other]), version(1, 7, [newer]), version(2, 5, [older])]
   if each(false, true) { versions.reverse() }
-  expect buckets(versions, 4).map(page => page.items) == [[other], [newer], [], []]
+  expect buckets(left(versions), 4).map(page => page.items) == [[other], [newer], [], []]
 }
 
 test "a page that isn't a bucket is damage" {
-  expect buckets([Version { number: 1, serial: 0, page: [0xff; 480] }], 2) fails Damage.bad_page(1)
+  expect buckets(
+    left([Version { number: 1, serial: 0, page: [0xff; 480] }]),
+    2,
+  ) fails Damage.bad_page(1)
+}
+
+test "displaced disks are kept in order of label, while they fit" {
+  (a, b, c, later) = (sized("a", 100), sized("b", 200), sized("c", 150), sized("z", 228))
+  remnant = Remnant { entry: version(0, 5, []), previous: version(0, 1, [c, b, a]) }
+  expect items_of(left([version(0, 6, [later])], [remnant])) == [[later, a, c], [], []]
+}
+
+test "a displaced disk gets its newest description that fits" {
+  (older, newer) = (sized("a", 10), sized("a", 100))
+  remnants = [
+    Remnant { entry: version(0, 9, []), previous: version(0, 1, [older]) },
+    Remnant { entry: version(1, 6, []), previous: version(1, 5, [newer]) },
+  ]
+
+  (snug, large) = (sized("z", 378), sized("z", 379))
+  expect items_of(left([version(1, 10, [snug])], remnants)) == [[], [snug, newer], []]
+  expect items_of(left([version(1, 10, [large])], remnants)) == [[older], [large], []]
+}
+
+test "a disk that the entry still has, or that's saved anyway, isn't brought back" {
+  (stayed, moved, older) = (Item("a", "stayed"), Item("b", "moved"), Item("b", "older"))
+  remnants = [Remnant { entry: version(0, 5, [stayed]), previous: version(0, 4, [stayed, older]) }]
+  (emptied, other) = (version(0, 6, []), version(1, 1, [moved]))
+  remains = each(left([emptied, other], remnants), left([emptied], remnants, [other]))
+  expect items_of(remains) == [[], [moved], []]
+}
+
+test "an old copy never makes one displaced disk crowd out another" {
+  (a, b, c, later) = (sized("a", 100), sized("b", 200), sized("c", 150), sized("z", 228))
+  (pages, copies) = ([version(0, 6, [later])], [version(1, 1, [a])])
+  entry = version(0, 5, [])
+  crowded = Remnant { entry, previous: version(0, 4, [a, b, c]) }
+  expect items_of(left(pages, [crowded], copies)) == [[later, c], [a], []]
+
+  // With no third to crowd out, the room is used.
+  roomy = Remnant { entry, previous: version(0, 4, [a, b]) }
+  expect items_of(left(pages, [roomy], copies)) == [[later, b], [a], []]
 }
 
 test "whichever pages of a full catalog are lost, the rest can be found and changed" (seed: u32) {
@@ -34,7 +89,7 @@ test "whichever pages of a full catalog are lost, the rest can be found and chan
     .filter(_ => not rng.chance(loss))
     .map(number => Version { number, serial: 0, page: pager.read(number) })
   items = versions.flat_map(kept => (bucket.decode(kept.page) else panic("no bucket")).items)
-  pages = buckets(versions, 16).map(page => bucket.encode(page))
+  pages = buckets(left(versions), 16).map(page => bucket.encode(page))
   with Medium = Memory { sectors: mount.format(small_layout(), pages) } {
     pager = Pager.open(small_layout())
     expect catalog.list(edit pager) == items.sorted_by(item => item.label[..])

@@ -9,16 +9,17 @@ import ./sector { PageNumber, Serial, Version }
 pub data Remains {
   pages: Map<PageNumber, Version>,       // those that aren't lost
   old_copies: Map<PageNumber, Version>,  // of those that are, where a spare still has one
-  lost_record: Serial?,                  // the newest, if there are several
+  remnants: List<Remnant>,
+  lost_record: Serial?,  // the newest, if there are several
 }
+
+// An entry of a commit that counts but isn't whole, and its page's previous readable version.
+pub data Remnant { entry: Version, previous: Version }
 
 pub fn Remains.new(records: Records, homes: [Version]) -> Remains {
   // Each page is in its newest version, from its home or from a commit that counts.
   claim every number, version in result.pages {
-    version.number == number
-      and (homes.has(version) or any _, record in records.by_serial {
-        counts(record, records, homes) and record.versions.has(version)
-      })
+    version.number == number and is_usable(version, records, homes)
   }
 
   claim every version in homes { has_at_least(result.pages, version) }
@@ -58,6 +59,12 @@ pub fn Remains.new(records: Records, homes: [Version]) -> Remains {
     }
   }
 
+  // A remnant's previous version is never an old copy, or from a torn commit.
+  claim every remnant in result.remnants { is_usable(remnant.previous, records, homes) }
+
+  // There are none unless a record is reported as lost.
+  claim result.lost_record is not none or result.remnants.is_empty()
+
   saved = once_whole(records, homes)
   checkpoint = records.newest_checkpoint()
   counted = saved.filter(record => is_after(record.serial, checkpoint))
@@ -65,10 +72,28 @@ pub fn Remains.new(records: Records, homes: [Version]) -> Remains {
     records.by_serial.get(record.serial) == record and counts(record, records, homes)
   }
 
-  pages = recovery.replay(homes + counted.flat_map(record => record.versions))
+  versions = homes + counted.flat_map(record => record.versions)
+  prove every version in versions { is_usable(version, records, homes) }
+  pages = recovery.replay(versions)
   copies = saved.flat_map(record => record.versions).filter(it => not pages.has(it.number))
   old_copies = recovery.replay(copies)
-  Remains { pages, old_copies, lost_record: newest_lost(records, homes) }
+  remnants = find_remnants(counted, versions)
+  Remains { pages, old_copies, remnants, lost_record: newest_lost(records, homes) }
+}
+
+// Leaves out an entry if its page has no earlier version.
+fn find_remnants(counted: [Record], versions: [Version]) -> List<Remnant> {
+  claim every remnant in result { versions.has(remnant.previous) }
+  claim result.is_empty() or any record in counted { not record.is_whole() }
+
+  entries = counted.filter(record => not record.is_whole()).flat_map(record => record.versions)
+  if entries.is_empty() { return [] }
+  history = versions.sorted_by(version => (version.number, version.serial))
+  entries.filter_map(entry => {
+    at = history.partition_point(it => (it.number, it.serial) < (entry.number, entry.serial))
+    previous = try history.get(at - 1)
+    if previous.number == entry.number { Remnant { entry, previous } } else { none }
+  })
 }
 
 // The records, of any age, that can't have been torn. An old commit with an entry written over
@@ -135,6 +160,12 @@ spec fn was_whole(record: Record, records: Records, homes: [Version]) -> Bool {
 
 spec fn counts(record: Record, records: Records, homes: [Version]) -> Bool {
   matters(record.serial, records) and was_whole(record, records, homes)
+}
+
+spec fn is_usable(version: Version, records: Records, homes: [Version]) -> Bool {
+  homes.has(version) or any _, record in records.by_serial {
+    counts(record, records, homes) and record.versions.has(version)
+  }
 }
 
 spec fn is_lost(serial: Serial, records: Records, homes: [Version]) -> Bool {

@@ -44,6 +44,16 @@ fn items_in(version: Version) -> List<Item> {
 // An item, and the version of a page that has it.
 type Placed = (Item, Version)
 
+fn newest_items(versions: [Version]) -> Map<Text, Placed> {
+  var items = Map<Text, Placed>()
+  for version in versions.sorted_by(version => version.serial) {
+    if versions.any(it => it.number == version.number and it.serial > version.serial) { continue }
+    for item in items_in(version) { items[item.label] = (item, version) }
+  }
+
+  items
+}
+
 // What the entries of commits that count, but aren't whole, took off their pages.
 fn Readable.taken_off(self, versions: [Version]) -> List<Placed> {
   var taken = List<Placed>()
@@ -84,16 +94,16 @@ fn with_old_homes_scratched(layout: Layout, sectors: [Sector]) -> List<Sector> {
   scratched
 }
 
-// The rules of `check`, as its tickets word them, except that a torn commit gives no old copy.
+// The rules of `check`, as its tickets word them, except that an old copy never costs a label.
 fn model(layout: Layout, sectors: [Sector], takes_copies: Bool = true) -> Findings {
   scratched = with_old_homes_scratched(layout, sectors)
   readable = Readable(layout, scratched)
   bad = unreadable_places(layout, scratched)
-  var versions = readable.homes + readable.entries
+  versions = readable.homes + readable.entries
     .map(entry => entry.version)
     .filter(version => readable.counts(version.serial))
   taken = readable.taken_off(versions)
-  var lines = List<Text>()
+  var lines = List<Text>(), copies = List<Version>()
   for address in bad {
     place = "{address.track}:{address.sector}"
     some(page) = layout.homes.find(address) else {
@@ -105,19 +115,17 @@ fn model(layout: Layout, sectors: [Sector], takes_copies: Bool = true) -> Findin
       lines.push("bad home at {place}, but page {page} is in the journal")
     } else if takes_copies and readable.old_copy(page) is some(version) {
       lines.push("bad home at {place}, so page {page} is taken from old commit {version.serial}")
-      versions.push(version)
+      copies.push(version)
     } else {
       lines.push("bad home at {place}, so page {page} is lost")
     }
   }
 
-  var found = Map<Text, Placed>()
-  for version in versions.sorted_by(version => version.serial) {
-    if versions.any(it => it.number == version.number and it.serial > version.serial) { continue }
-    for item in items_in(version) { found[item.label] = (item, version) }
+  var saved = keep_what_fits(newest_items(versions + copies), taken)
+  without_copies = keep_what_fits(newest_items(versions), taken)
+  if not without_copies.keys().all(label => saved.has(label)) {
+    saved = keep_what_fits(newest_items(versions + copies), without_copies.values() + taken)
   }
-
-  items = keep_what_fits(found, taken).values().map(it => it.0)
 
   lost =
     readable.names().filter(serial => readable.matters(serial) and not readable.is_whole(serial))
@@ -127,7 +135,7 @@ fn model(layout: Layout, sectors: [Sector], takes_copies: Bool = true) -> Findin
 
   Findings {
     lines,
-    items: items.sorted_by(item => item.label[..]),
+    items: saved.values().map(it => it.0).sorted_by(item => item.label[..]),
     has_loss: lines.any(line => line.contains("is lost") or line.contains("old commit")),
   }
 }

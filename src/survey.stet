@@ -50,12 +50,11 @@ pub fn Survey.new(layout: Layout) -> Survey {
     }
   }
 
-  // The catalog is made of every page that's left and every old copy, and nothing else.
+  // The catalog is made of all that's left, and nothing else.
   claim if succeeds {
     any Remains.new(_, _) returned remains {
-      any rebuild.buckets(versions, _) returned rebuilt {
-        versions == remains.pages.values() + remains.old_copies.values()
-          and result.buckets == rebuilt
+      any rebuild.buckets(given, _) returned rebuilt {
+        identical(given, remains) and result.buckets == rebuilt
       }
     }
   }
@@ -67,8 +66,7 @@ pub fn Survey.new(layout: Layout) -> Survey {
   bad_homes = find_bad_homes(layout, homes, remains)
   bad_spares = layout.spares.filter(address => not scan.has(address))
   if not bad_spares.is_empty() { mount.warn(bad_spares.size) }
-  versions = remains.pages.values() + remains.old_copies.values()
-  buckets = rebuild.buckets(versions, layout.homes.size)
+  buckets = rebuild.buckets(remains, layout.homes.size)
   Survey { bad_spares, bad_homes, lost_record: remains.lost_record, buckets }
 }
 

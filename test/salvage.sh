@@ -42,6 +42,7 @@ exits_with 3 full.img check
 head -n 15810 expected > wanted
 { echo begin; sed 's/^/put /' wanted; echo commit; } | "$PROGRAM" copies.img run - > /dev/null
 "$PROGRAM" copies.img sweep > /dev/null
+cp copies.img emptied.img
 exits_with 0 copies.img scratch $(awk 'BEGIN {
   for (t = 0; t < 255; t++) for (s = 0; s < 64; s++) if ((s - t + 256) * 33 % 64 >= 33) print t ":" s
 }')
@@ -50,3 +51,13 @@ exits_with 3 copies.img salvage from_copies.img
 [ "$(tail -n 1 out)" = "saved 15,810 disks" ]
 "$PROGRAM" from_copies.img list | cmp wanted -
 sed 's/ .*//; s/^/get /' wanted | "$PROGRAM" from_copies.img run - | sed 's/^found //' | cmp wanted -
+
+# One commit takes every disk off its page, and then loses an entry. They're all kept, apart from
+# one whose room a later disk has taken.
+{ echo begin; sed 's/ .*//; s/^/remove /' wanted; echo commit; echo put Z z; } > script
+"$PROGRAM" emptied.img run script > log
+exits_with 0 emptied.img scratch "$(head -n 1 log | cut -d ' ' -f 4)"
+exits_with 3 emptied.img salvage refilled.img
+[ "$(tail -n 1 out)" = "saved 15,810 disks" ]
+"$PROGRAM" refilled.img list > listed
+[ "$(comm -13 wanted listed)" = "Z z" ]
