@@ -830,3 +830,18 @@ test "a disk that a damaged commit was moving keeps its older description" with 
     expect output_of("e list") == "DV short\nP {long}\nZ z\n"
   })
 }
+
+test "an image that lacks its last sector is rescued" with scenarios {
+  with_standard_disk(["run s"], () => {
+    whole = output_of("d list")
+    write_file("d", image_bytes()[..1440 * 512])
+    for (command, verb) in [("d check", "found"), ("d salvage e", "saved")] {
+      expect run_command(command) == CommandResult {
+        exit_code: 3,
+        stdout: "bad home at 79:17, so page 1199 is lost\n{verb} 17 disks\n",
+      }
+    }
+
+    expect output_of("e list") == whole
+  })
+}
