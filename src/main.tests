@@ -845,3 +845,43 @@ test "an image that lacks its last sector is rescued" with scenarios {
     expect output_of("e list") == whole
   })
 }
+
+// How `check` and `salvage` end, and the image that's saved.
+data Rescue { checked: CommandResult, salvaged: CommandResult, saved: List<u8>? }
+
+fn rescue_into(name: Str) -> Rescue {
+  before = image_bytes()
+  checked = run_command("d check")
+  salvaged = run_command("d salvage {name}")
+  expect image_bytes() == before
+  Rescue { checked, salvaged, saved: read_file_bytes(name) }
+}
+
+// Scratches these sectors of `with_disk`.
+fn scratch_positions(positions: [Int]) {
+  _ = output_of("d scratch {positions.map(at => "{at / 4}:{at % 4}").join(" ")}")
+}
+
+test "wherever a file is cut after its header, the rest is as if scratched" with scenarios {
+  // A sector that lacks just some of its trailing zeros is missing too.
+  (whole_sectors, part) = (each(0..28), each(0, 100, 511))
+  with_disk(() => {
+    whole = image_bytes()
+    write_file("d", whole[..(1 + whole_sectors) * 512 + part])
+    rescue = rescue_into("e")
+
+    write_file("d", whole)
+    scratch_positions(List.filled_by(28 - whole_sectors, at => whole_sectors + at))
+    expect rescue == rescue_into("f")
+  })
+}
+
+test "the other commands refuse a file that's cut short, and leave it alone" with scenarios {
+  command = each(Opening.all.map(it => copy it.arguments) + ["d scratch 0:0"])
+  with_disk(() => {
+    cut_short = copy image_bytes()[..each(512, 28 * 512, 29 * 512 - 1)]
+    write_file("d", cut_short)
+    expect run_command(command) == failure(2, "the file isn't a whole floppy image")
+    expect image_bytes() == cut_short
+  })
+}
