@@ -135,6 +135,11 @@ committed, with two exceptions (both above). A home may have gone back unnoticed
 has warned you and dropped a last commit, that commit has left no trace, and `salvage` can't warn of
 it again.
 
+To `check` and `salvage`, a sector that's wholly or partly missing from a file that's cut short is
+like a scratched one. The other commands refuse such a file. **A rescue needs the header,** which is
+the file's first 512 bytes. If that's damaged, incomplete or unreadable, or the file is too long,
+every command exits with 2.
+
 What's left is worked out like this:
 - Only records newer than every readable checkpoint matter, or all of them if none is readable.
 - Such a commit counts if it's whole, if any readable entry links to it, or if a home has its

@@ -25,8 +25,22 @@ pub fn create(path: Path, shape: Shape, sectors: [Sector]) {
   io.save_new(path, bytes)
 }
 
-// Waits until no other run is writing to the image, and for a writer, until none is reading it.
 pub fn open(path: Path, access: Access) -> Image {
+  image = open_any_size(path, access)
+  if image.file.size() != image.whole_size() { fail NotAnImage {} }
+  image
+}
+
+// Also accepts a file that's cut short after its header. Reading a sector that isn't all there then
+// fails.
+pub fn open_to_rescue(path: Path) -> Image {
+  image = open_any_size(path, :read_only)
+  if image.file.size() > image.whole_size() { fail NotAnImage {} }
+  image
+}
+
+// Waits until no other run is writing to the image, and for a writer, until none is reading it.
+fn open_any_size(path: Path, access: Access) -> Image {
   file = match access {
     :read_only => io.open(path)
     :read_write => io.open_to_write(path, create: false)
@@ -35,9 +49,10 @@ pub fn open(path: Path, access: Access) -> Image {
   file.lock(shared: access is :read_only)
   header = file.read_exact(0, sector_size) else fail NotAnImage {}
   shape = decode_header(header) else fail NotAnImage {}
-  if file.size() != offset_of(shape.sector_count()) { fail NotAnImage {} }
   Image { file, shape, access }
 }
+
+fn Image.whole_size(self) -> Int { offset_of(@shape.sector_count()) }
 
 pub fn Image.layout(self) -> Layout { Layout(@shape, :scattered) }
 

@@ -51,6 +51,9 @@ claim never uses Drive.new except [mount.recover]
 claim never uses Drive.pass_over except [mount.read_bytes, Pager.write, Drive.plan_pass]
 claim never uses Drive.rest_until except [Pager.idle]
 
+// Every command but `check` and `salvage` needs a whole file.
+claim never uses image.open_to_rescue except [examine]
+
 // Keeps a catalog of disks on a simulated floppy, which commits wherever its head is.
 data Usage { image: Text, command: CommandOf<Text, Words, Text, Text> }
 
@@ -283,7 +286,7 @@ fn salvage(path: Path, new_path: Path) {
 fn examine(path: Path) -> (Layout, Survey) {
   claim io.open_to_write never called and io.File.write_at never called
 
-  disk = image.open(path, :read_only)
+  disk = image.open_to_rescue(path)
   disk_layout = disk.layout()
   with Medium = take disk { (disk_layout, Survey(disk_layout)) }
 }

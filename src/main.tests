@@ -533,13 +533,16 @@ test "check reports each kind of damage, and changes nothing" with scenarios {
   })
 }
 
-test "a file that isn't a whole image can't be scratched, checked or salvaged" with scenarios {
-  command = each("d scratch 0:0", "d check", "d salvage e")
+test "no command takes a bad or incomplete header, or a file that's too long" with scenarios {
+  command = each("d list", "d put C Myst", "d scratch 0:0", "d check", "d salvage e")
   with_disk(() => {
-    cut_short = copy image_bytes()[..each(0, 512, 29 * 512 - 1)]
-    write_file("d", cut_short)
+    whole = image_bytes()
+    var bad_header = copy whole
+    bad_header[each(3, 16)] ^= 1
+    bytes: List<u8> = each([], copy whole[..511], bad_header, whole + [0])
+    write_file("d", bytes)
     expect run_command(command) == failure(2, "the file isn't a whole floppy image")
-    expect image_bytes() == cut_short and read_file_bytes("e") is none
+    expect image_bytes() == bytes and read_file_bytes("e") is none
   })
 }
 

@@ -1,4 +1,5 @@
 // Reads every sector of a disk, however damaged, and finds what's bad and what's left.
+import io
 import ./bucket { Bucket }
 import ./drive { Address }
 import ./layout { Layout }
@@ -163,7 +164,11 @@ fn is_catalog_page(layout: Layout, version: Version) -> Bool {
   version.number < layout.homes.size and bucket.decode(version.page) is not none
 }
 
-// A survey isn't timed, so it has no drive.
+// A survey isn't timed, so it has no drive. A sector that's past the end of the file is just bad.
 fn read(layout: Layout, address: Address) -> Contents? {
-  sector.decode(Medium.read(layout.shape.position(address)), address)
+  bytes = Medium.read(layout.shape.position(address)) catch io.Error { reason: :changed, .. } {
+    return none
+  }
+
+  sector.decode(bytes, address)
 }

@@ -21,6 +21,11 @@ exits_with 0 full.img salvage copy.img
 [ "$(cat out errors)" = "saved 32,130 disks" ]
 "$PROGRAM" copy.img list | cmp expected -
 
+# With just its header left, every sector is bad.
+head -c 512 copy.img > short.img
+exits_with 3 short.img salvage empty.img
+[ "$(grep -c '^bad' out)" = 16320 ]
+
 # The first track has the checkpoint and 63 homes.
 exits_with 0 copy.img scratch $(seq -f 0:%g 0 63)
 exits_with 3 copy.img salvage rescued.img
