@@ -1,7 +1,7 @@
 // These tests run the real main on a simulated machine.
 import shlex
 import server/scenarios {
-  CommandResult, check_all_or_nothing, check_concurrent, read_file_bytes, run_command,
+  CommandResult, check_all_or_nothing, check_concurrent, main_host, read_file_bytes, run_command,
   set_disk_fault, start_command, write_file,
 }
 
@@ -886,5 +886,25 @@ test "the other commands refuse a file that's cut short, and leave it alone" wit
     write_file("d", cut_short)
     expect run_command(command) == failure(2, "the file isn't a whole floppy image")
     expect image_bytes() == cut_short
+  })
+}
+
+// Runs a command that meets an I/O error after this many calls to the disk. It takes one to open
+// the image, one to read its header, and then one for each sector.
+fn run_with_error(arguments: Str, calls: Int) -> CommandResult {
+  main_host().edit_disk(disk => { disk.failing_calls = [calls] })
+  run_command(arguments)
+}
+
+test "one sector that the computer can't read doesn't stop a rescue" with scenarios {
+  with_standard_disk(["run s"], () => {
+    for (command, verb) in [("d check", "found"), ("d salvage e", "saved")] {
+      expect run_with_error(command, 2 + 1439) == CommandResult {
+        exit_code: 3,
+        stdout: "bad home at 79:17, so page 1199 is lost\n{verb} 17 disks\n",
+      }
+    }
+
+    expect output_of("e list") == output_of("d list")
   })
 }
