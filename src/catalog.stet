@@ -4,6 +4,7 @@
 // change writes at most three pages: where the item was, where it goes, and the one with its reach.
 import fnv
 import ./bucket { Bucket, Item }
+import ./medium { Medium }
 import ./pager { Pager, Receipt }
 import ./recovery { Damage }
 import ./sector { PageNumber }
@@ -40,6 +41,9 @@ pub fn apply(edit pager: Pager, changes: [Change]) -> Receipt? {
   claim Pager.commit.calls.size <= 1
   claim if succeeds { Pager.commit never failed }
 
+  // A page that the computer couldn't read is never replaced.
+  claim before Pager.commit(_, _) { Medium.read never failed }
+
   var draft = Draft {}
   for change in changes {
     match change {
@@ -63,6 +67,8 @@ fn Draft.load(edit self, edit pager: Pager, number: PageNumber) {
 
 // Returns the item's page, and its position there.
 fn Draft.locate(edit self, edit pager: Pager, label: Str) -> (PageNumber, Int)? {
+  claim if succeeds { Medium.read never failed }
+
   first = page_for(pager, label, 0)
   @load(edit pager, first)
   for distance in 0..=Int(@buckets[first].reach) {
@@ -75,6 +81,8 @@ fn Draft.locate(edit self, edit pager: Pager, label: Str) -> (PageNumber, Int)? 
 }
 
 fn Draft.put(edit self, edit pager: Pager, item: Item) {
+  claim if succeeds { Medium.read never failed }
+
   if @locate(edit pager, item.label) is some((number, index)) {
     if @buckets[number].items[index] == item { return }
     @take_out(number, index)

@@ -908,3 +908,31 @@ test "one sector that the computer can't read doesn't stop a rescue" with scenar
     expect output_of("e list") == output_of("d list")
   })
 }
+
+test "an I/O error at any sector gives the rescue that scratching it does" with scenarios {
+  read = each(0..28)
+  with_disk(() => {
+    checked = run_with_error("d check", 2 + read)
+    salvaged = run_with_error("d salvage e", 2 + read)
+
+    // The spares are read first.
+    all = List.filled_by(28, position => position)
+    scratch_positions([all.sorted_by(position => position % 4 != position / 4 % 4)[read]])
+    expect Rescue { checked, salvaged, saved: read_file_bytes("e") } == rescue_into("f")
+  })
+}
+
+test "an I/O error at the header stops any command, and at a spare, all but a rescue"
+    with scenarios {
+  with_disk(() => {
+    before = image_bytes()
+    refused = failure(2, "\"d\": the system reported an error")
+    for command in ["d check", "d salvage e"] { expect run_with_error(command, 1) == refused }
+    for calls in 1..=2 { expect run_with_error("d scratch 1:1", calls) == refused }
+    for command in Opening.all {
+      for calls in 1..=8 { expect run_with_error(command.arguments, calls) == refused }
+    }
+
+    expect image_bytes() == before and read_file_bytes("e") is none
+  })
+}

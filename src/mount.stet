@@ -74,6 +74,9 @@ pub fn recover(layout: Layout) -> Mount {
     every spare in layout.spares { result.scan.has(spare) != result.unreadable.has(spare) }
   }
 
+  // A spare that the computer couldn't read may hold a commit, so it isn't taken for a torn one.
+  claim if succeeds { Medium.read never failed }
+
   claim if succeeds and not result.unreadable.is_empty() {
     has_checked_homes(layout, result.chain[0].serial)
   }
@@ -131,6 +134,7 @@ pub fn warn(unreadable: Int) {
 fn scan_spares(edit drive: Drive, layout: Layout) -> Scan {
   claim drive.timing == old drive.timing
   claim if succeeds { is_scan_of(layout, result) }
+  claim if succeeds { Medium.read never failed }
 
   var scan = Map<Address, Contents>()
   scan.reserve(layout.spares.size)
@@ -164,9 +168,12 @@ spec fn was_scanned(scan: Scan, spare: Address) -> Bool {
 fn check_homes(edit drive: Drive, layout: Layout, tip: Serial) {
   claim drive.timing == old drive.timing
   claim if succeeds { has_checked_homes(layout, tip) }
+  claim if succeeds { Medium.read never failed }
 
   plan = drive.plan_pass(layout.homes)
   for address in plan {
+    invariant Medium.read never failed
+
     if read(edit drive, layout, address) is some(:home(version)) and version.serial > tip {
       fail Damage.lost_record(version.serial)
     }

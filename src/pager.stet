@@ -254,6 +254,7 @@ pub fn Pager.page_count(self) -> Size { @layout.homes.size }
 pub fn Pager.read(edit self, number: PageNumber) -> Page {
   require number < @page_count()
   claim @away == old @away
+  claim if succeeds { Medium.read never failed }
   claim if @away.has(number) {
     @drive == old @drive
   } else {

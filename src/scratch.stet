@@ -34,6 +34,7 @@ fn position_of(place: Str, shape: Shape) -> Size {
 // power cut could leave just the zeros that complete a torn commit.
 pub fn wipe(positions: [Size]) {
   claim before Medium.write(position, _) { positions.has(position) }
+  claim before Medium.write(_, _) { Medium.read never failed }
   claim before Medium.write(position, bytes) {
     (last Medium.read(position) returned had and bytes == sector.spoil(had))
       or (bytes == sector.wiped and was_written(position) and are_spoils_synced())

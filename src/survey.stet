@@ -27,6 +27,9 @@ pub fn Survey.new(layout: Layout) -> Survey {
   claim never uses Medium except [Medium.read]
   claim if succeeds { Log.line.calls.size == min(result.bad_spares.size, 1) }
 
+  // A sector that the computer can't read never stops a rescue.
+  claim never fails io.Error
+
   // A home that's out of date is never used.
   claim before Remains.new(records, homes) {
     every home in homes { not is_out_of_date(home, records) }
