@@ -31,6 +31,7 @@
 16. An old copy never changes the exit code of `check` or `salvage`. Its page is still a loss.
 17. No power cut, kill or failed write makes a home look out of date, and looking for one changes no
     simulated time on a healthy disk.
+18. A sector is never written over because the computer couldn't read it.
 
 ## Other rules
 - Every command but `format`, `scratch`, `check` and `salvage` starts by recovering, with the head
@@ -89,7 +90,8 @@
   or disagrees with another sector about their record.
 - A checkpoint is a record, and a new disk's homes name checkpoint 0. So with no readable
   checkpoint, a record is usually reported as lost even if every disk is found.
-- If the computer can't read the image's file, `check` and `salvage` exit with 2, as the others do.
+- `check` and `salvage` try each sector once, and any error in reading it makes it bad. Their output
+  doesn't say why a sector is bad.
 - A page that would be lost is taken from its old copy with the highest serial, and its line gives
   that serial, even if the copy has no disks. For a label that's on two pages, a copy is as new as
   its serial. A spare that's reported as bad gives no copy.

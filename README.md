@@ -135,10 +135,10 @@ committed, with two exceptions (both above). A home may have gone back unnoticed
 has warned you and dropped a last commit, that commit has left no trace, and `salvage` can't warn of
 it again.
 
-To `check` and `salvage`, a sector that's wholly or partly missing from a file that's cut short is
-like a scratched one. The other commands refuse such a file. **A rescue needs the header,** which is
-the file's first 512 bytes. If that's damaged, incomplete or unreadable, or the file is too long,
-every command exits with 2.
+To `check` and `salvage`, a sector is like a scratched one if your computer can't read it, or if it's
+wholly or partly missing from a file that's cut short. The other commands exit with 2 for such an
+error or file. **A rescue needs the header,** which is the file's first 512 bytes. If that's
+damaged, incomplete or unreadable, or the file is too long, every command exits with 2.
 
 What's left is worked out like this:
 - Only records newer than every readable checkpoint matter, or all of them if none is readable.
@@ -214,7 +214,9 @@ over a spare that's held.
   and a link to the record before. It only returns after a sync has followed its last write.
 - **Failures.** The pager never passes over a write or a sync that failed, even as it opens, and
   nothing hides a failed sync by trying again. Such a failure stops a `put`, `remove`, `sweep` or
-  script. A script writes output after each step, before it starts the next.
+  script. A script writes output after each step, before it starts the next. Recovery fails if
+  the computer can't read a sector that it asks for, and a change to the catalog that meets such an
+  error commits nothing.
 - **Opening.** A pager that was opened to read never writes. One that's opened to write first saves
   the last record again, checks that it's still what recovery read, and doesn't open otherwise. It
   then makes the three writes to each unreadable spare, with a sync after each of these steps.
@@ -232,11 +234,11 @@ These hold for the image:
 These hold for `scratch`, `check` and `salvage`:
 
 - **Scratching** does no recovery, and writes nothing until all its places have been accepted. It
-  writes only to those sectors, fills each with zeros, and syncs. Turning a place into a sector is
-  only tested.
+  writes only to those sectors, fills each with zeros, and syncs. It writes nothing after a read has
+  failed. Turning a place into a sector is only tested.
 - **Checking and salvaging** never open the image to write. `salvage` writes only by saving a new
   file, and prints nothing on standard output until that has succeeded. Reading the disk logs one
-  line if it finds a bad spare, and otherwise none.
+  line if it finds a bad spare, and otherwise none. An error in reading a sector doesn't stop them.
 - **Which pages are left.** Each page is taken in its newest version, from its home or a commit that
   counts. Unless a record is lost, that commit is whole. No home that's out of date is used. The
   lost record is the newest that the rules under "Rescuing a damaged disk" give.
@@ -272,6 +274,7 @@ them from step to step, and what's written in the new image.
   with what was committed and with a slow model of the rules, with and without old copies. The real
   `salvage` is tried with a kill, a power loss and a failing disk, beside other commands, and on the
   largest disk with every page full.
+- That a sector that's missing or gives an I/O error is rescued just like a scratched one.
 - That `put` stores exactly the words that it's given.
 - The catalog, scripts (even that a refused commit stops one), formatting a disk, the order of a
   sweep, and the report.

@@ -579,8 +579,18 @@ test "salvage replaces no file, and prints nothing if it can't save" with scenar
 
 test "whatever fails, a salvage happens whole or not at all" with scenarios {
   with_disk(() => {
-    _ = output_of("d scratch 1:1")
+    // Each disk is then in its home and in a spare, so one failed read can't change what's saved.
+    for command in ["sweep", "scratch 0:0"] { _ = output_of("d {command}") }
     check_all_or_nothing("d salvage e", reads: ["d list", "e list"])
+  })
+}
+
+// Here a failed read rightly changes what's saved, and another test says exactly how.
+test "through a kill or a power loss, a salvage that drops a commit is all or nothing"
+    with scenarios {
+  with_disk(() => {
+    _ = output_of("d scratch 1:1")
+    check_all_or_nothing("d salvage e", reads: ["d list", "e list"], except: [:error])
   })
 }
 

@@ -6,7 +6,7 @@ import ./layout { Layout }
 import ./medium { Medium }
 import ./mount
 import ./rebuild
-import ./recovery { Records, Scan }
+import ./recovery { Damage, Records, Scan }
 import ./remains { Remains }
 import ./sector { Contents, PageNumber, Serial, Version }
 import ./swept { Swept, is_out_of_date }
@@ -23,12 +23,10 @@ pub data BadHome { address: Address, number: PageNumber, fate: Fate }
 // What becomes of a page whose home is bad.
 pub type Fate = in_journal | old_copy(Serial) | lost
 
-pub fn Survey.new(layout: Layout) -> Survey {
+// It can't fail with an io.Error, so a sector that the computer can't read never stops a rescue.
+pub fn Survey.new(layout: Layout) -> Survey fails Damage {
   claim never uses Medium except [Medium.read]
   claim if succeeds { Log.line.calls.size == min(result.bad_spares.size, 1) }
-
-  // A sector that the computer can't read never stops a rescue.
-  claim never fails io.Error
 
   // A home that's out of date is never used.
   claim before Remains.new(records, homes) {
@@ -167,11 +165,9 @@ fn is_catalog_page(layout: Layout, version: Version) -> Bool {
   version.number < layout.homes.size and bucket.decode(version.page) is not none
 }
 
-// A survey isn't timed, so it has no drive. A sector that's past the end of the file is just bad.
+// A survey isn't timed, so it has no drive. It never writes, so it can safely take a sector for bad
+// if the computer can't read it, or the file ends too soon.
 fn read(layout: Layout, address: Address) -> Contents? {
-  bytes = Medium.read(layout.shape.position(address)) catch io.Error { reason: :changed, .. } {
-    return none
-  }
-
+  bytes = Medium.read(layout.shape.position(address)) catch io.Error(_) { return none }
   sector.decode(bytes, address)
 }
