@@ -214,7 +214,8 @@ fn check_rescue(layout: Layout, sectors: [Sector], latest: [Item], committed: [I
   expect without.lines.any(line => line.contains("so page")) or saved == without.items
 }
 
-// Returns each page as a command would get it, or none where it's told of damage.
+// Returns each page as a command would get it, or none where it's told of damage. A disk that
+// recovery refuses has no pages.
 fn served(layout: Layout, sectors: [Sector]) -> List<Page?> {
   with Medium = Memory { sectors } {
     var pager = Pager.open(layout, :read_only) catch Damage(_) { return [] }
@@ -243,8 +244,11 @@ fn check_restored(
     noticed[position] = restored[position]
   }
 
-  right = served(layout, current)
-  for number, page in served(layout, noticed) { expect page is none or page == right[number] }
+  pages = served(layout, noticed)
+  for number, right in served(layout, current) {
+    expect pages[number] is none or pages[number] == right
+  }
+
   check_rescue(layout, noticed, latest, committed)
 }
 
