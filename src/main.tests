@@ -946,3 +946,13 @@ test "an I/O error at the header stops any command, and at a spare, all but a re
     expect image_bytes() == before and read_file_bytes("e") is none
   })
 }
+
+test "a script from an old Mac does what the same script with line feeds does" with scenarios {
+  command = each("run", "report")
+  with_standard_disk([], () => {
+    write_file("mac", evening.replace("\n", "\r"))
+    _ = output_of("e format")
+    expect output_of("d {command} mac") == output_of("e {command} s")
+    expect read_file_bytes("e") == image_bytes()
+  })
+}
