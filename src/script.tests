@@ -51,10 +51,28 @@ table Line | text: Str {
   mistake  | "fetch A"
 }
 
-test "a script means the same however an editor saves it" (lines: List<Line>) {
-  texts = lines.map(line => copy line.text)
-  plain = texts.join("\n")
-  saved = "{each("", mark)}{texts.join(each("\n", "\r\n"))}"
+table Ending | text: Str {
+  lf         | "\n"
+  cr         | "\r"
+  cr_lf      | "\r\n"
+}
+
+test "a script means the same however its editors have saved it" (
+  lines: List<(Line, Ending)>,
+  last: Line,
+) {
+  var plain = "", saved: Text = each("", mark)
+  for (line, ending) in lines {
+    // An LF that comes straight after a CR is part of the same ending.
+    if not (saved.ends_with("\r") and line is :blank and ending is :lf) {
+      plain.add("{line.text}\n")
+    }
+
+    saved.add("{line.text}{ending.text}")
+  }
+
+  plain.add(last.text)
+  saved.add(last.text)
   expect mistake_in(saved) == mistake_in(plain)
   if mistake_in(plain) == "none" { expect parse(saved) == parse(plain) }
 }
