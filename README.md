@@ -56,7 +56,8 @@ single spaces. For a label that looks like an option, write `put -- -A text`.
 
 A script has a line for each `put`, `remove`, `get` or `idle MILLISECONDS`. Changes between `begin`
 and `commit` are one commit, and any other change is its own. A line that starts with `#` is a
-comment. One byte order mark at the very start is skipped.
+comment. A line ends at a line feed, a carriage return, or a carriage return and a line feed
+together, in any mix. One byte order mark at the very start is skipped.
 
 The exit code is 1 if a label is missing or there's no room, 2 for a bad argument, script or file, 3
 for a damaged disk, and 4 after `--cut-power-after` has cut the power. `check` and `salvage` only

@@ -27,8 +27,10 @@ table Problem   | message: LogLine {
 
 // Reads the whole script before any of it runs, so that a mistake in it changes nothing.
 pub fn parse(script: [u8]) -> List<Step> {
+  unmarked = script.strip_prefix(byte_order_mark) else script
+  with_line_feeds = unmarked.replace("\r\n", "\n").replace("\r", "\n")
   var parser = Parser {}
-  for index, text in (script.strip_prefix(byte_order_mark) else script).lines() {
+  for index, text in with_line_feeds.lines() {
     line = index + 1
     parser.add(line, text) catch e {
       fail BadLine {
