@@ -956,3 +956,41 @@ test "a script from an old Mac does what the same script with line feeds does" w
     expect read_file_bytes("e") == image_bytes()
   })
 }
+
+test "a Mac script, and a rescue that brings back the removed disk that has room" with scenarios {
+  (pkzip, qbasic) = ("PKZIP {in_parts("Archives", 27)}", "QBASIC {in_parts("Manuals", 30)}")
+  script = "# A Sunday at the catalog\rbegin\rput {pkzip}\rput DUNE Dune\rput DOOM Doom\r"
+    + "put ELITE Elite\rput KEEN Commander Keen, shareware episode\rput LOOM Loom\rcommit\r"
+    + "idle 5000\rput DUNE {in_parts("Dune", 5)}\rremove LOOM\r"
+    + "begin\rremove ELITE\rremove KEEN\rput ZORK Zork\rcommit\rput {qbasic}\r"
+
+  scenarios.run(main, autostart: false, files: [("mac.txt", script)], () => {
+    expect output_of("d format --tracks 6 --sectors 7 --spares 3")
+      == "formatted 24 pages and 18 spares\n"
+    expect output_of("d run mac.txt") == """
+      commit 1: wrote 3:1 3:3 1:6 1:1 in 88.9 ms
+      idle: swept 4 pages home in 222.2 ms, checkpoint at 4:0
+      commit 3: wrote 5:1 5:3 in 33.3 ms
+      commit 4: wrote 3:1 in 11.1 ms
+      commit 5: wrote 5:5 2:2 0:5 in 111.1 ms
+      commit 6: wrote 0:0 in 22.2 ms
+
+      """
+    expect run_command("d run -", input: "put MYST Myst\r\n\r# lent out\rputt XCOM X-COM\n")
+      == failure(2, "line 4: expected put, remove, get, idle, begin or commit")
+    expect output_of("d scratch 5:3 0:5") == "scratched 2 sectors\n"
+
+    lines = "bad spare at 0:5\nbad spare at 5:3\n"
+      + "record 5 is lost, so changes up to it may be missing\n"
+    stderr = warning.replace("1 spare", "2 spares")
+    for (command, verb) in [("d check", "found"), ("d salvage e", "saved")] {
+      expect run_command(command)
+        == CommandResult { exit_code: 3, stdout: "{lines}{verb} 5 disks\n", stderr }
+    }
+
+    expect output_of("e list") == "DOOM Doom\nDUNE Dune\nELITE Elite\n{pkzip}\n{qbasic}\n"
+    lookups = "get DUNE\n# and the three that I removed\rget ELITE\r\nget LOOM\rget KEEN\r"
+    expect output_of("e run -", input: lookups)
+      == "found DUNE Dune\nfound ELITE Elite\nno disk LOOM\nno disk KEEN\n"
+  })
+}
