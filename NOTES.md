@@ -1,12 +1,7 @@
 # Notes
 
 ## Open questions about the spec
-- **Should an old copy be taken if its commit may have been torn?** It isn't, though the ticket asks
-  for the highest serial in any readable spare. A torn commit leaves readable entries too, and rules
-  2 and 11 forbid saving those. So a copy is only taken if its commit is whole, a readable entry
-  links to it, or a home has its serial. That also passes over a real commit of several pages that
-  has lost an entry and both of those signs, since it looks torn. The page then comes from the next
-  older copy, or is lost.
+None.
 
 ## Rules that must always hold
 1. A commit that was reported is never lost, wherever the power fails.
@@ -32,6 +27,7 @@
 17. No power cut, kill or failed write makes a home look out of date, and looking for one changes no
     simulated time on a healthy disk.
 18. A sector is never written over because the computer couldn't read it.
+19. An old copy is never taken from a commit that may have been torn, even if it really wasn't.
 
 ## Other rules
 - Every command but `format`, `scratch`, `check` and `salvage` starts by recovering, with the head
@@ -46,6 +42,7 @@
 - Checkpoints take serials too, so the numbers of commits have gaps.
 - One commit can change as many pages as there are spares, less two.
 - A disk has at most 255 tracks of 64 sectors, and at least 5 spares.
+- Only the header's first 44 bytes are used and checked, so a change to the rest isn't damage.
 - A label is one printable word, and case matters. A description is one printable line. Together
   they have at most 476 bytes, so that they fit in a page.
 - Putting the description that a disk already has writes no commit.

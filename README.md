@@ -79,8 +79,8 @@ standard error, before it changes anything:
 A home is *out of date* if a readable spare has a newer version of its page, from a whole commit
 that's older than the newest readable checkpoint. Every command treats such a home like a scratched
 one. **Otherwise a home that's been put back goes unnoticed,** and its old page is served and
-salvaged without a word. Spares are reused, so even a home that's noticed today may not be after
-more commits. Salvage the disk before you write to it again.
+salvaged without a word. Spares are reused, so a home that's noticed today may not be after more
+commits. If one is reported, salvage the disk before you write to it again.
 
 ## Rescuing a damaged disk
 Start with a new catalog, and damage one home and one commit:
@@ -124,7 +124,7 @@ older description, or a disk that you had removed.
 It may have been moving to a page whose entry is lost, and nothing can tell that from a removal. So
 a disk that you removed may come back this way, and one that its page has no room for is left out.
 
-**An old copy may be out of date,** so the exit code is still 3. It too may give the new image an
+**An old copy may not be the latest,** so the exit code is still 3. It too may give the new image an
 older description, a disk that you had removed or part of a commit, and it lacks any disk that came
 to its page later.
 
@@ -136,9 +136,9 @@ committed, with two exceptions (both above). A home may have gone back unnoticed
 has warned you and dropped a last commit, that commit has left no trace, and `salvage` can't warn of
 it again.
 
-To `check` and `salvage`, a sector is like a scratched one if your computer can't read it, or if it's
-wholly or partly missing from a file that's cut short. The other commands exit with 2 for such an
-error or file. **A rescue needs the header,** which is the file's first 512 bytes. If that's
+To `check` and `salvage`, a sector is like a scratched one if your computer can't read it, or if
+it's wholly or partly missing from a file that's cut short. The other commands exit with 2 for such
+an error or file. **A rescue needs the header,** which is the file's first 512 bytes. If that's
 damaged, incomplete or unreadable, or the file is too long, every command exits with 2.
 
 What's left is worked out like this:
@@ -270,11 +270,11 @@ them from step to step, and what's written in the new image.
   with its own head and clock follows the pager on many shapes of disk, with each kind of journal.
 - That salvage hides no loss, saves only descriptions that were committed, and brings back no torn
   commit, that old copies cost no label, that one lost entry of an edit costs no earlier disk while
-  its page has room, and that its disks fit, are listed once and can be found.
-  On many shapes of disk, catalogs go through crashes and then damage, and what's saved is compared
-  with what was committed and with a slow model of the rules, with and without old copies. The real
-  `salvage` is tried with a kill, a power loss and a failing disk, beside other commands, and on the
-  largest disk with every page full.
+  its page has room, and that its disks fit, are listed once and can be found. On many shapes of
+  disk, catalogs go through crashes and then damage, and what's saved is compared with what was
+  committed and with a slow model of the rules, with and without old copies. The real `salvage` is
+  tried with a kill, a power loss and a failing disk, beside other commands, and on the largest disk
+  with every page full.
 - That a sector that's missing or gives an I/O error is rescued just like a scratched one.
 - That `put` stores exactly the words that it's given.
 - The catalog, scripts (even that a refused commit stops one), formatting a disk, the order of a

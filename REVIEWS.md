@@ -1,4 +1,6 @@
 # Reviews
+The owner has answered questions 1 to 10 below. The short file in 2, the old home in 5, and 7, 8
+and 9 were fixed, as README.md now describes. The rest are settled as the program stands.
 
 ## 2027-01-09, at 2c09621
 **No bug found.** All of this was tried on the built program:

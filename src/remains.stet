@@ -9,8 +9,8 @@ import ./sector { PageNumber, Serial, Version }
 pub data Remains {
   pages: Map<PageNumber, Version>,       // those that aren't lost
   old_copies: Map<PageNumber, Version>,  // of those that are, where a spare still has one
-  remnants: List<Remnant>,
-  lost_record: Serial?,  // the newest, if there are several
+  remnants: List<Remnant>,               // these may have taken disks off their pages
+  lost_record: Serial?,                  // the newest, if there are several
 }
 
 // An entry of a commit that counts but isn't whole, and its page's previous readable version.

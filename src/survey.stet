@@ -72,7 +72,7 @@ pub fn Survey.new(layout: Layout) -> Survey fails Damage {
   Survey { bad_spares, bad_homes, lost_record: remains.lost_record, buckets }
 }
 
-// An old copy may be out of date, so its page is still a loss.
+// An old copy may not be the latest, so its page is still a loss.
 pub fn Survey.has_loss(self) -> Bool {
   @lost_record is not none or @bad_homes.any(home => home.fate is not :in_journal)
 }
