@@ -34,11 +34,7 @@ pub fn Swept.add(edit self, versions: [Version]) {
     @is_newer_than(home) == ((old self).is_newer_than(home) or has_newer(versions, home))
   }
 
-  for at, version in versions {
-    invariant every home: Version {
-      @is_newer_than(home) == ((old self).is_newer_than(home) or has_newer(versions[..at], home))
-    }
-
+  for version in versions {
     if not @is_newer_than(version) { @serials[version.number] = version.serial }
   }
 }
