@@ -14,6 +14,16 @@ data Sighting { item: Item, number: PageNumber, serial: Serial }
 // Each item stays on the page where it was found, so they all fit. Putting them in afresh could
 // pack them worse, and leave no room for the last.
 pub fn buckets(remains: Remains, page_count: Size) -> List<Bucket> {
+  // Every page that's left and every old copy is used, and nothing crowds out their disks.
+  claim if succeeds {
+    any sightings_in(versions) returned sightings {
+      versions == remains.pages.values() + remains.old_copies.values()
+        and any newest_of(given) returned newest {
+          given == sightings and every _, seen in newest { is_within_reach(result, seen) }
+        }
+    }
+  }
+
   found = newest_of(sightings_in(remains.pages.values() + remains.old_copies.values()))
   if remains.remnants.is_empty() { return place(found.values(), page_count) }
 
