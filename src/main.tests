@@ -600,14 +600,14 @@ test "a salvage acts as if it ran before or after any other command" with scenar
   with_disk(() => check_concurrent(first, second, reads: ["d check", "e list"]))
 }
 
-// A description that's long enough for two of them not to fit in a page.
-fn boxed_set(title: Str) -> Text {
-  "{title}: {List.filled_by(17, i => "disk {i + 1} of 20").join(", ")}"
+// A long description. With 17 pieces or more, two of them don't fit in a page.
+fn boxed_set(title: Str, count: Size, piece: Str = "disk") -> Text {
+  "{title}: {List.filled_by(count, i => "{piece} {i + 1} of {count}").join(", ")}"
 }
 
 test "a rescue after a power cut, with a lost page and a lost record" with scenarios {
-  (lotus, wp51) = ("LOTUS {boxed_set("Lotus")}", "WP51 {boxed_set("WordPerfect")}")
-  (pkzip, dune) = ("PKZIP {boxed_set("Archives")}", "DUNE {boxed_set("Dune")}")
+  (lotus, wp51) = ("LOTUS {boxed_set("Lotus", 17)}", "WP51 {boxed_set("WordPerfect", 17)}")
+  (pkzip, dune) = ("PKZIP {boxed_set("Archives", 17)}", "DUNE {boxed_set("Dune", 17)}")
   script = "begin\nput {lotus}\nput {wp51}\nput {pkzip}\n"
     + "put DUNE Dune\nput DOOM Doom\nput TETRIS Tetris\ncommit\nidle 5000\n"
     + "begin\nput {dune}\nput TETRIS Tetris, lent out\ncommit\nput KEEN Commander Keen\n"
@@ -649,12 +649,8 @@ test "a rescue after a power cut, with a lost page and a lost record" with scena
   })
 }
 
-fn in_parts(title: Str, count: Size) -> Text {
-  "{title}: {List.filled_by(count, i => "part {i + 1} of {count}").join(", ")}"
-}
-
 test "lost pages are taken from old copies, and then from older ones" with scenarios {
-  (pkzip, dune) = ("PKZIP {in_parts("Archives", 27)}", "DUNE {in_parts("Dune", 5)}")
+  (pkzip, dune) = ("PKZIP {boxed_set("Archives", 27)}", "DUNE {boxed_set("Dune", 5)}")
   script = "put DOOM Doom\nput ELITE Elite\nput DOOM Doom, lent out\n"
     + "put DUNE Dune\nput {pkzip}\nput {dune}\n"
     + "begin\nput ZORK Zork\nput KEEN Commander Keen\ncommit\n"
@@ -958,10 +954,10 @@ test "a script from an old Mac does what the same script with line feeds does" w
 }
 
 test "a Mac script, and a rescue that brings back the removed disk that has room" with scenarios {
-  (pkzip, qbasic) = ("PKZIP {in_parts("Archives", 27)}", "QBASIC {in_parts("Manuals", 30)}")
+  (pkzip, qbasic) = ("PKZIP {boxed_set("Archives", 27)}", "QBASIC {boxed_set("Manuals", 30)}")
   script = "# A Sunday at the catalog\rbegin\rput {pkzip}\rput DUNE Dune\rput DOOM Doom\r"
     + "put ELITE Elite\rput KEEN Commander Keen, shareware episode\rput LOOM Loom\rcommit\r"
-    + "idle 5000\rput DUNE {in_parts("Dune", 5)}\rremove LOOM\r"
+    + "idle 5000\rput DUNE {boxed_set("Dune", 5)}\rremove LOOM\r"
     + "begin\rremove ELITE\rremove KEEN\rput ZORK Zork\rcommit\rput {qbasic}\r"
 
   scenarios.run(main, autostart: false, files: [("mac.txt", script)], () => {
@@ -992,5 +988,69 @@ test "a Mac script, and a rescue that brings back the removed disk that has room
     lookups = "get DUNE\n# and the three that I removed\rget ELITE\r\nget LOOM\rget KEEN\r"
     expect output_of("e run -", input: lookups)
       == "found DUNE Dune\nfound ELITE Elite\nno disk LOOM\nno disk KEEN\n"
+  })
+}
+
+// A disk's line, which takes most of a page.
+fn in_volumes(title: Str) -> Text { "{title.upper_ascii()} {boxed_set(title, 18, "volume")}" }
+
+test "a small disk with its own timing runs out of spares, and then out of room" with scenarios {
+  elite = in_volumes("Elite")
+  puts = ["Keen", "Dune", "Tetris", "Zork", "Doom"].map(title => "put {in_volumes(title)}\n")
+  script = "{puts[..3].join("")}idle 45\n{puts[3..].join("")}"
+    + "put {elite}\nget ELITE\nput {in_volumes("Myst")}\nput LOOM Loom\n"
+
+  scenarios.run(main, autostart: false, () => {
+    timing = "--sector-us 10000 --step-us 2500 --settle-us 7000"
+    expect output_of("d format --tracks 3 --sectors 4 --spares 2 {timing}")
+      == "formatted 6 pages and 6 spares\n"
+
+    filling = run_command("d run -", input: script)
+    expect filling.exit_code == 1
+    expect filling.stderr == "floppy: line 9: no page has room for MYST\n"
+    expect filling.stdout == """
+      commit 1: wrote 0:2 in 10.0 ms
+      commit 2: wrote 1:1 in 20.0 ms
+      commit 3: wrote 2:2 in 20.0 ms
+      idle: swept 1 page home in 20.0 ms, 2 still away
+      commit 4: wrote 1:3 in 10.0 ms
+      out of spares, so swept 3 pages home in 150.0 ms, checkpoint at 2:0
+      commit 6: wrote 2:2 in 20.0 ms
+      commit 7: wrote 1:1 1:3 in 40.0 ms
+      found {elite}
+
+      """
+
+    removals = "remove KEEN\nremove DUNE\nremove TETRIS\nremove ZORK\nremove DOOM\n"
+    expect run_command("d run -", input: "begin\n{removals}commit\n")
+      == failure(1, "line 1: the commit changes 5 pages, and the journal holds 4")
+
+    expect output_of("d remove DOOM") == "commit 8: wrote 0:0 in 40.0 ms\n"
+    expect output_of("d sweep") == "swept 2 pages home in 60.0 ms, checkpoint at 0:2\n"
+    expect output_of("d get ELITE") == "{elite}\n"
+    expect run_command("d get DOOM") == failure(1, "\"DOOM\" isn't in the catalog")
+  })
+}
+
+test "the help lists every command" with scenarios {
+  with_disk(() => {
+    expect output_of("d --help") == """
+      usage: floppy IMAGE COMMAND
+      Keeps a catalog of disks on a simulated floppy, which commits wherever its head is.
+        format                    make a new image, with an empty catalog
+        put LABEL DESCRIPTION...  add a disk, or change its description
+        remove LABEL              take a disk out of the catalog
+        get LABEL                 print one disk
+        list                      print every disk, in order of label
+        sweep                     carry the journal's pages home, and free its spares
+        inspect                   show the commits that recovery finds, and a map of the disk
+        run SCRIPT                carry out a script, and print where each commit went
+        report SCRIPT             time a script against fixed journals, changing nothing
+        scratch PLACE...          fill the sector at each TRACK:SECTOR with zeros, as damage
+        check                     read every sector, and say what's damaged and how many disks are left
+        salvage NEW               check the disk, and save what's left in a new image
+        -h, --help
+
+      """
   })
 }
