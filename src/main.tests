@@ -4,49 +4,14 @@ import server/scenarios {
   CommandResult, check_all_or_nothing, check_concurrent, main_host, read_file_bytes, run_command,
   set_disk_fault, start_command, write_file,
 }
-
-// Runs a command that has to work, and returns what it printed.
-fn output_of(arguments: Str, input: Str = "") -> Text {
-  outcome = run_command(arguments, input: input)
-  expect outcome == CommandResult { stdout: outcome.stdout }
-  outcome.stdout
-}
-
-fn failure(exit_code: Int, message: Str) -> CommandResult {
-  CommandResult { exit_code, stderr: "floppy: {message}\n" }
-}
-
-const warning = "floppy: 1 spare can't be read, so the latest changes may be missing\n"
-
-// The same, for a disk with one unreadable spare.
-fn warned_output_of(arguments: Str) -> Text {
-  outcome = run_command(arguments)
-  expect outcome == CommandResult { stdout: outcome.stdout, stderr: warning }
-  outcome.stdout
-}
-
-fn image_bytes() -> List<u8> { read_file_bytes("d") else panic("no image") }
-
-// Damages the sector that has this text.
-fn damage(text: Str) {
-  var bytes = image_bytes()
-  bytes[bytes.find_bytes(text) else panic("no such sector")] ^= 1
-  write_file("d", bytes)
-}
-
-// Runs a scene with a small disk, d, that has two items in its journal and four free spares.
-fn with_disk(scene: fn()) {
-  scenarios.run(main, autostart: false, () => {
-    _ = output_of("d format --tracks 7 --sectors 4 --spares 1")
-    _ = output_of("d put A Elite")
-    _ = output_of("d put B Zork")
-    scene()
-  })
+import ./commands/scenes {
+  Concurrent, Opening, boxed_set, damage, evening, failure, image_bytes, offset_of, output_of,
+  prepare, small_spare, warned_output_of, warning, with_machine, with_small_disk,
+  with_standard_disk,
 }
 
 test "a catalog on a standard disk" with scenarios {
-  scenarios.run(main, autostart: false, () => {
-    expect output_of("d format") == "formatted 1,200 pages and 240 spares\n"
+  with_standard_disk([], () => {
     expect output_of("d list") == ""
     expect output_of("d put G2 Zork II") == "commit 1: wrote 3:3 in 33.3 ms\n"
     expect output_of("d put G1 'Elite, disk 1'") == "commit 2: wrote 6:0 in 33.3 ms\n"
@@ -60,7 +25,7 @@ test "a catalog on a standard disk" with scenarios {
 }
 
 test "each kind of failure has its message and exit code" with scenarios {
-  with_disk(() => {
+  with_small_disk(() => {
     expect run_command("d get C") == failure(1, "\"C\" isn't in the catalog")
     expect run_command("d remove C") == failure(1, "\"C\" isn't in the catalog")
     expect run_command("d put 'C 1' x") == failure(2, "a label has to be one printable word")
@@ -79,7 +44,7 @@ test "each kind of failure has its message and exit code" with scenarios {
 
 test "put keeps words that look like options" with scenarios {
   description = each("Doom -- shareware", "Type setup -h", "Use pkunzip -d", "--help", "--")
-  with_disk(() => {
+  with_small_disk(() => {
     expect output_of("d put C {description}").starts_with("commit 3:")
     expect output_of("d get C") == "C {description}\n"
   })
@@ -108,7 +73,7 @@ test "put stores exactly the words after its label, if a description can hold th
     and description.chars.all(c => not c.is_unsafe_to_print())
     and description.size <= 475
 
-  with_disk(() => {
+  with_small_disk(() => {
     exit_code = run_command("d put {each("C", "-- C")} {shlex.join(typed)}").exit_code
     expect exit_code == if is_valid { 0 } else { 2 }
     expect output_of("d list")
@@ -117,7 +82,7 @@ test "put stores exactly the words after its label, if a description can hold th
 }
 
 test "up to its label, put is read like any other command" with scenarios {
-  with_disk(() => {
+  with_small_disk(() => {
     for arguments in ["d put --help", "d put -h C Myst"] {
       expect output_of(arguments).starts_with("usage: floppy IMAGE put LABEL DESCRIPTION...\n")
     }
@@ -131,36 +96,27 @@ test "up to its label, put is read like any other command" with scenarios {
   })
 }
 
-table Concurrent | arguments: Str {
-  add            | "d put C Myst"
-  replace        | "d put A Frontier"
-  remove         | "d remove A"
-  sweep          | "d sweep"
-  list           | "d list"
-  check          | "d check"
-}
-
 test "two commands at once act as if one ran after the other" (
   first: Concurrent,
   second: Concurrent,
 ) with scenarios {
-  with_disk(() => check_concurrent(first.arguments, second.arguments, reads: ["d list"]))
+  with_small_disk(() => check_concurrent(first.arguments, second.arguments, reads: ["d list"]))
 }
 
 test "whatever fails, a command happens whole or not at all" with scenarios {
   command = each("d put A Frontier", "d remove B", "d sweep", "e format --tracks 2")
-  with_disk(() => check_all_or_nothing(command, reads: ["d list", "e list"]))
+  with_small_disk(() => check_all_or_nothing(command, reads: ["d list", "e list"]))
 }
 
 test "whatever fails, a commit that has to sweep first happens whole or not at all" with scenarios {
-  with_disk(() => {
+  with_small_disk(() => {
     for label in ["C", "D", "E"] { _ = output_of("d put {label} Myst") }
     check_all_or_nothing("d put A Frontier", reads: ["d list"])
   })
 }
 
 test "a script commits, looks up and idles" with scenarios {
-  with_disk(() => {
+  with_small_disk(() => {
     write_file("s", "begin\nremove A\nput C Myst\ncommit\nget A\nget C\nidle 120\nidle 2000\n")
     expect output_of("d run s") == """
       commit 3: wrote 5:1 4:0 in 66.7 ms
@@ -176,7 +132,7 @@ test "a script commits, looks up and idles" with scenarios {
 
 test "a script may start with a byte order mark" with scenarios {
   (command, source) = (each("run", "report"), each("s", "-"))
-  with_disk(() => {
+  with_small_disk(() => {
     script = "\u{feff}put C Myst\r\n"
     write_file("s", script)
     expect output_of("d {command} {source}", input: script).contains("commit")
@@ -184,7 +140,7 @@ test "a script may start with a byte order mark" with scenarios {
 }
 
 test "a script with a mistake changes nothing, and a refused commit stops one" with scenarios {
-  with_disk(() => {
+  with_small_disk(() => {
     expect run_command("d run -", input: "remove A\nidle soon")
       == failure(2, "line 2: idle takes a whole number of milliseconds")
 
@@ -200,7 +156,7 @@ test "a script with a mistake changes nothing, and a refused commit stops one" w
 }
 
 test "a script whose reader has gone says where it stopped" with scenarios {
-  with_disk(() => {
+  with_small_disk(() => {
     command = start_command("d run -")
     command.close_output()
     command.type_text("# Two more.\nput C Myst\nput D Doom\n")
@@ -212,7 +168,7 @@ test "a script whose reader has gone says where it stopped" with scenarios {
 }
 
 test "whatever fails, a group of changes and the sweep after it are all or nothing" with scenarios {
-  with_disk(() => {
+  with_small_disk(() => {
     script = "begin\nput A Frontier\nput B Zork II\nput C Myst\ncommit\nidle 2000"
     check_all_or_nothing("d run -", input: script, reads: ["d list"])
   })
@@ -220,7 +176,7 @@ test "whatever fails, a group of changes and the sweep after it are all or nothi
 
 test "a power cut at any write keeps exactly the commits that were reported" with scenarios {
   writes = each(0..16)
-  with_disk(() => {
+  with_small_disk(() => {
     script = "begin\nput A 1\nput B 1\ncommit\nidle 2000\n"
       + "begin\nput A 2\nput B 2\ncommit\nbegin\nput A 3\nput B 3\ncommit\nbegin\nput A 4\nput B 4\ncommit"
     outcome = run_command("d run - --cut-power-after {writes}", input: script)
@@ -240,53 +196,44 @@ test "a power cut at any write keeps exactly the commits that were reported" wit
   })
 }
 
+// The position of the sector that has this text.
+fn position_of(text: Str) -> Int {
+  (image_bytes().find_bytes(text) else panic("no such sector")) / 512 - 1
+}
+
 test "a torn entry can't come back, and undo the commit that took its serial" with scenarios {
-  with_disk(() => {
+  with_small_disk(() => {
     expect run_command("d run - --cut-power-after 0", input: "put A Frontier").exit_code == 4
-    torn_at = (image_bytes().find_bytes("A Frontier") else panic("no entry")) / 512 * 512
+    torn = position_of("A Frontier")
     expect warned_output_of("d put B Myst").starts_with("commit 3:")
-    expect image_bytes().find_bytes("B Myst")?.floor_div(512) != torn_at / 512
+    expect position_of("B Myst") != torn
 
     // A later write to the torn spare is torn too, and leaves only the zeros at its end.
     var bytes = image_bytes()
-    bytes[torn_at + 256..torn_at + 512].fill(0)
+    bytes[offset_of(torn) + 256..offset_of(torn + 1)].fill(0)
     write_file("d", bytes)
     expect output_of("d list") == "A Elite\nB Myst\n"
   })
 }
 
 test "a last commit that goes bad is dropped with a warning" with scenarios {
-  with_disk(() => {
+  with_small_disk(() => {
     damage("B Zork")
     expect warned_output_of("d list") == "A Elite\n"
   })
 }
 
-table Opening | arguments: Str  | exit_code: Int = 0 {
-  put         | "d put C Myst"  | _
-  put_same    | "d put A Elite" | _
-  remove      | "d remove A"    | _
-  remove_none | "d remove Z"    | 1
-  get         | "d get A"       | _
-  get_none    | "d get Z"       | 1
-  list        | "d list"        | _
-  sweep       | "d sweep"       | _
-  inspect     | "d inspect"     | _
-  run         | "d run -"       | _
-  report      | "d report -"    | _
-}
-
-// Damages this many of the free spares of `with_disk`, which are on its last four tracks.
+// Damages this many of the small disk's free spares, which are on its last four tracks.
 fn damage_free_spares(count: Int) {
   var bytes = image_bytes()
-  for track in 3..3 + count { bytes[(1 + track * 4 + track % 4) * 512 + 100] ^= 1 }
+  for track in 3..3 + count { bytes[offset_of(small_spare(track)) + 100] ^= 1 }
   write_file("d", bytes)
 }
 
 test "every command warns once of the spares that it can't read" with scenarios {
   command = each(Opening.all)
   (count, spares) = each((1, "1 spare"), (2, "2 spares"), (4, "4 spares"))
-  with_disk(() => {
+  with_small_disk(() => {
     damage_free_spares(count)
     outcome = run_command(command.arguments)
     expect outcome.exit_code == command.exit_code
@@ -298,7 +245,7 @@ test "every command warns once of the spares that it can't read" with scenarios 
 
 test "a writer frees every unreadable spare, and a reader changes nothing" with scenarios {
   command = each(Opening.all)
-  with_disk(() => {
+  with_small_disk(() => {
     damage_free_spares(3)
     before = image_bytes()
     expect run_command(command.arguments).exit_code == command.exit_code
@@ -311,7 +258,7 @@ test "a writer frees every unreadable spare, and a reader changes nothing" with 
 }
 
 test "freeing a spare doesn't count toward a power cut" with scenarios {
-  with_disk(() => {
+  with_small_disk(() => {
     damage("B Zork")
     write_file("s", "put C Myst")
     expect warned_output_of("d run s --cut-power-after 1").starts_with("commit 2:")
@@ -320,14 +267,14 @@ test "freeing a spare doesn't count toward a power cut" with scenarios {
 }
 
 test "whatever fails as a torn spare is freed, a put happens whole or not at all" with scenarios {
-  with_disk(() => {
+  with_small_disk(() => {
     expect run_command("d run - --cut-power-after 0", input: "put A Frontier").exit_code == 4
     check_all_or_nothing("d put C Myst", reads: ["d list"])
   })
 }
 
 test "the warning comes before a command's first write" with scenarios {
-  with_disk(() => {
+  with_small_disk(() => {
     damage("B Zork")
     set_disk_fault(:error)
     outcome = run_command("d put C Myst")
@@ -337,7 +284,7 @@ test "the warning comes before a command's first write" with scenarios {
 
 test "a disk that recovery refuses gets no warning, and is left untouched" with scenarios {
   command = each(Opening.all)
-  with_disk(() => {
+  with_small_disk(() => {
     damage("A Elite")
     before = image_bytes()
     expect run_command(command.arguments)
@@ -347,7 +294,7 @@ test "a disk that recovery refuses gets no warning, and is left untouched" with 
 }
 
 test "inspect shows the chain, and what a power cut left" with scenarios {
-  with_disk(() => {
+  with_small_disk(() => {
     script = "begin\nput A 1\nput B 1\ncommit"
     expect run_command("d run - --cut-power-after 1", input: script).exit_code == 4
     expect warned_output_of("d inspect") == """
@@ -370,8 +317,7 @@ test "inspect shows the chain, and what a power cut left" with scenarios {
 }
 
 test "a power cut only slows recovery until a writer has opened the disk" with scenarios {
-  scenarios.run(main, autostart: false, () => {
-    _ = output_of("d format")
+  with_standard_disk([], () => {
     expect run_command("d run - --cut-power-after 0", input: "put A Elite").exit_code == 4
     expect warned_output_of("d inspect").starts_with("recovery took 34566.3 ms\n")
     expect warned_output_of("d sweep") == "swept 0 pages home in 0.0 ms\n"
@@ -379,11 +325,8 @@ test "a power cut only slows recovery until a writer has opened the disk" with s
   })
 }
 
-const evening: [u8] = embed "../examples/evening.txt"
-
 test "a report times the same commits as a run, and leaves the image alone" with scenarios {
-  scenarios.run(main, autostart: false, files: [("s", evening.utf8_lossy())], () => {
-    _ = output_of("d format")
+  with_standard_disk([], () => {
     before = read_file_bytes("d")
     expect output_of("d report s") == """
                              scattered  fixed at edge  fixed mid-disk
@@ -407,14 +350,14 @@ test "a report times the same commits as a run, and leaves the image alone" with
 }
 
 test "a report starts from the image's catalog" with scenarios {
-  with_disk(() => {
+  with_small_disk(() => {
     expect output_of("d report -", input: "remove A").contains("commits")
     expect run_command("d report -", input: "remove C").exit_code == 1
   })
 }
 
 test "a session with odd words, a marked script, a power cut and forced sweeps" with scenarios {
-  scenarios.run(main, autostart: false, () => {
+  with_machine(() => {
     doom = "DOOM Doom -- type setup -h for help"
     expect output_of("d format --tracks 4 --sectors 6 --spares 2")
       == "formatted 16 pages and 8 spares\n"
@@ -464,10 +407,13 @@ test "a session with odd words, a marked script, a power cut and forced sweeps" 
 }
 
 test "scratch zeros just its sectors, even on a disk that recovery refuses" with scenarios {
-  with_disk(() => {
+  with_small_disk(() => {
     damage(each("A Elite", "B Zork"))
     var expected = image_bytes()
-    for position in [0, 9, 27] { expected[(1 + position) * 512..(2 + position) * 512].fill(0) }
+    for position in [0, 9, 27] {
+      expected[offset_of(position)..offset_of(position + 1)].fill(0)
+    }
+
     expect output_of("d scratch 6:3 0:0 2:1 6:3") == "scratched 3 sectors\n"
     expect output_of("d scratch 0:0") == "scratched 1 sector\n"
     expect image_bytes() == expected
@@ -475,7 +421,7 @@ test "scratch zeros just its sectors, even on a disk that recovery refuses" with
 }
 
 test "scratch changes nothing if any place is wrong" with scenarios {
-  with_disk(() => {
+  with_small_disk(() => {
     before = image_bytes()
     expect run_command("d scratch 0:0 7:0") == failure(2, "\"7:0\" isn't on the disk")
     expect run_command("d scratch 0:0 1,1")
@@ -491,11 +437,11 @@ test "scratch changes nothing if any place is wrong" with scenarios {
 test "scratch takes its turn as a writer" with scenarios {
   other = each(Concurrent.all).arguments
   (first, second) = each(("d scratch 1:1 3:3", other), (other, "d scratch 1:1 3:3"))
-  with_disk(() => check_concurrent(first, second))
+  with_small_disk(() => check_concurrent(first, second))
 }
 
 test "check counts the disks of a healthy image" with scenarios {
-  with_disk(() => {
+  with_small_disk(() => {
     expect output_of("d check") == "found 2 disks\n"
     _ = output_of("d remove A")
     expect output_of("d check") == "found 1 disk\n"
@@ -504,8 +450,7 @@ test "check counts the disks of a healthy image" with scenarios {
   })
 }
 
-// The checkpoint is at 0:0. A is on page 6 and in commit 1 at 2:2, and B is on page 0 and in commit
-// 2 at 1:1.
+// Places to scratch on the small disk, and what `check` then says.
 table Rehearsal | places: Str | exit_code: Int | bad_spares: Int | lines: Str {
   away_home     | "0:1"       | 0              | 0               | "bad home at 0:1, but page 0 is in the journal\nfound 2 disks"
   only_home     | "0:2"       | 3              | 0               | "bad home at 0:2, so page 1 is lost\nfound 2 disks"
@@ -525,7 +470,7 @@ fn Rehearsal.outcome(self) -> CommandResult {
 
 test "check reports each kind of damage, and changes nothing" with scenarios {
   rehearsal = each(Rehearsal.all)
-  with_disk(() => {
+  with_small_disk(() => {
     _ = output_of("d scratch {rehearsal.places}")
     before = image_bytes()
     expect run_command("d check") == rehearsal.outcome()
@@ -535,7 +480,7 @@ test "check reports each kind of damage, and changes nothing" with scenarios {
 
 test "no command takes a bad or incomplete header, or a file that's too long" with scenarios {
   command = each("d list", "d put C Myst", "d scratch 0:0", "d check", "d salvage e")
-  with_disk(() => {
+  with_small_disk(() => {
     whole = image_bytes()
     var bad_header = copy whole
     bad_header[each(3, 16)] ^= 1
@@ -548,7 +493,7 @@ test "no command takes a bad or incomplete header, or a file that's too long" wi
 
 test "salvage reports what check does, and saves a healthy disk of the same shape" with scenarios {
   rehearsal = each(Rehearsal.all)
-  with_disk(() => {
+  with_small_disk(() => {
     _ = output_of("d scratch {rehearsal.places}")
     before = image_bytes()
     checked = rehearsal.outcome()
@@ -562,7 +507,7 @@ test "salvage reports what check does, and saves a healthy disk of the same shap
 }
 
 test "salvage replaces no file, and prints nothing if it can't save" with scenarios {
-  with_disk(() => {
+  with_small_disk(() => {
     _ = output_of("d scratch 0:2")
     write_file("e", "notes")
     before = image_bytes()
@@ -578,9 +523,9 @@ test "salvage replaces no file, and prints nothing if it can't save" with scenar
 }
 
 test "whatever fails, a salvage happens whole or not at all" with scenarios {
-  with_disk(() => {
+  with_small_disk(() => {
     // Each disk is then in its home and in a spare, so one failed read can't change what's saved.
-    for command in ["sweep", "scratch 0:0"] { _ = output_of("d {command}") }
+    prepare(["sweep", "scratch 0:0"])
     check_all_or_nothing("d salvage e", reads: ["d list", "e list"])
   })
 }
@@ -588,7 +533,7 @@ test "whatever fails, a salvage happens whole or not at all" with scenarios {
 // Here a failed read rightly changes what's saved, and another test says exactly how.
 test "through a kill or a power loss, a salvage that drops a commit is all or nothing"
     with scenarios {
-  with_disk(() => {
+  with_small_disk(() => {
     _ = output_of("d scratch 1:1")
     check_all_or_nothing("d salvage e", reads: ["d list", "e list"], except: [:error])
   })
@@ -597,12 +542,7 @@ test "through a kill or a power loss, a salvage that drops a commit is all or no
 test "a salvage acts as if it ran before or after any other command" with scenarios {
   other = each("d put C Myst", "d sweep", "d scratch 1:1 0:1", "d salvage e", "e format --tracks 2")
   (first, second) = each(("d salvage e", other), (other, "d salvage e"))
-  with_disk(() => check_concurrent(first, second, reads: ["d check", "e list"]))
-}
-
-// A long description. With 17 pieces or more, two of them don't fit in a page.
-fn boxed_set(title: Str, count: Size, piece: Str = "disk") -> Text {
-  "{title}: {List.filled_by(count, i => "{piece} {i + 1} of {count}").join(", ")}"
+  with_small_disk(() => check_concurrent(first, second, reads: ["d check", "e list"]))
 }
 
 test "a rescue after a power cut, with a lost page and a lost record" with scenarios {
@@ -613,7 +553,7 @@ test "a rescue after a power cut, with a lost page and a lost record" with scena
     + "begin\nput {dune}\nput TETRIS Tetris, lent out\ncommit\nput KEEN Commander Keen\n"
     + "begin\nput ZORK Zork\nremove DOOM\ncommit\n"
 
-  scenarios.run(main, autostart: false, () => {
+  with_machine(() => {
     expect output_of("d format --tracks 4 --sectors 6 --spares 2")
       == "formatted 16 pages and 8 spares\n"
     cut = run_command("d run - --cut-power-after 16", input: script)
@@ -657,7 +597,7 @@ test "lost pages are taken from old copies, and then from older ones" with scena
     + "put TETRIS Tetris\nput LOOM Loom\nremove LOOM\n"
     + "idle 5000\nput TETRIS Tetris, with the manual\n"
 
-  scenarios.run(main, autostart: false, () => {
+  with_machine(() => {
     expect output_of("d format --tracks 6 --sectors 7 --spares 3")
       == "formatted 24 pages and 18 spares\n"
     expect output_of("d run -", input: script) == """
@@ -719,7 +659,7 @@ test "lost pages are taken from old copies, and then from older ones" with scena
 }
 
 test "a commit that a power cut tore is passed over for an older copy" with scenarios {
-  with_disk(() => {
+  with_small_disk(() => {
     script = "begin\nput A Torn\nput B Torn\nput C Torn\ncommit"
     expect run_command("d run - --cut-power-after 2", input: script).exit_code == 4
     _ = warned_output_of("d sweep")
@@ -744,8 +684,8 @@ test "a commit that a power cut tore is passed over for an older copy" with scen
 }
 
 test "an old copy is taken even if it has no disks" with scenarios {
-  with_disk(() => {
-    for command in ["remove B", "sweep", "scratch 0:1"] { _ = output_of("d {command}") }
+  with_small_disk(() => {
+    prepare(["remove B", "sweep", "scratch 0:1"])
     expect run_command("d check") == CommandResult {
       exit_code: 3,
       stdout: "bad home at 0:1, so page 0 is taken from old commit 3\nfound 1 disk\n",
@@ -754,9 +694,7 @@ test "an old copy is taken even if it has no disks" with scenarios {
 }
 
 test "the rescue that README.md shows" with scenarios {
-  scenarios.run(main, autostart: false, files: [("s", evening.utf8_lossy())], () => {
-    _ = output_of("d format")
-    _ = output_of("d run s")
+  with_standard_disk(["run s"], () => {
     whole = output_of("d list")
     expect output_of("d scratch 17:16 69:3") == "scratched 2 sectors\n"
     expect run_command("d list")
@@ -776,27 +714,18 @@ test "the rescue that README.md shows" with scenarios {
   })
 }
 
-// Runs a scene with a standard disk, d, that these commands have been run on.
-fn with_standard_disk(commands: [Text], scene: fn()) {
-  scenarios.run(main, autostart: false, files: [("s", evening.utf8_lossy())], () => {
-    _ = output_of("d format")
-    for command in commands { _ = output_of("d {command}") }
-    scene()
-  })
-}
-
 // Puts a sector back to the bytes that it had in an earlier image.
 fn restore(position: Size, earlier: [u8]) {
   var bytes = image_bytes()
-  at = (1 + position) * 512
-  bytes[at..at + 512].copy_from(earlier[at..at + 512])
+  (start, end) = (offset_of(position), offset_of(position + 1))
+  bytes[start..end].copy_from(earlier[start..end])
   write_file("d", bytes)
 }
 
 test "a home that's put back to its older bytes isn't served, or saved" with scenarios {
   with_standard_disk(["put A one", "sweep"], () => {
     earlier = image_bytes()
-    for command in ["put A two", "sweep"] { _ = output_of("d {command}") }
+    prepare(["put A two", "sweep"])
     restore(15, earlier)
 
     expect run_command("d get A") == failure(3, "the disk is damaged: page 12 can't be read")
@@ -811,7 +740,7 @@ test "a home that's put back to its older bytes isn't served, or saved" with sce
 
 test "every command treats a home that's out of date like a scratched one" with scenarios {
   command = each(Opening.all.map(it => copy it.arguments) + ["d check", "d salvage e"])
-  with_disk(() => {
+  with_small_disk(() => {
     earlier = image_bytes()
     _ = output_of("d sweep")
     restore(8, earlier)  // This is the home of the page that has A.
@@ -843,7 +772,7 @@ test "a disk that a damaged commit was moving keeps its older description" with 
 test "an image that lacks its last sector is rescued" with scenarios {
   with_standard_disk(["run s"], () => {
     whole = output_of("d list")
-    write_file("d", image_bytes()[..1440 * 512])
+    write_file("d", image_bytes()[..offset_of(1439)])
     for (command, verb) in [("d check", "found"), ("d salvage e", "saved")] {
       expect run_command(command) == CommandResult {
         exit_code: 3,
@@ -866,7 +795,7 @@ fn rescue_into(name: Str) -> Rescue {
   Rescue { checked, salvaged, saved: read_file_bytes(name) }
 }
 
-// Scratches these sectors of `with_disk`.
+// Scratches these sectors of the small disk.
 fn scratch_positions(positions: [Int]) {
   _ = output_of("d scratch {positions.map(at => "{at / 4}:{at % 4}").join(" ")}")
 }
@@ -874,9 +803,9 @@ fn scratch_positions(positions: [Int]) {
 test "wherever a file is cut after its header, the rest is as if scratched" with scenarios {
   // A sector that lacks just some of its trailing zeros is missing too.
   (whole_sectors, part) = (each(0..28), each(0, 100, 511))
-  with_disk(() => {
+  with_small_disk(() => {
     whole = image_bytes()
-    write_file("d", whole[..(1 + whole_sectors) * 512 + part])
+    write_file("d", whole[..offset_of(whole_sectors) + part])
     rescue = rescue_into("e")
 
     write_file("d", whole)
@@ -887,8 +816,8 @@ test "wherever a file is cut after its header, the rest is as if scratched" with
 
 test "the other commands refuse a file that's cut short, and leave it alone" with scenarios {
   command = each(Opening.all.map(it => copy it.arguments) + ["d scratch 0:0"])
-  with_disk(() => {
-    cut_short = copy image_bytes()[..each(512, 28 * 512, 29 * 512 - 1)]
+  with_small_disk(() => {
+    cut_short = copy image_bytes()[..each(offset_of(0), offset_of(27), offset_of(28) - 1)]
     write_file("d", cut_short)
     expect run_command(command) == failure(2, "the file isn't a whole floppy image")
     expect image_bytes() == cut_short
@@ -917,20 +846,20 @@ test "one sector that the computer can't read doesn't stop a rescue" with scenar
 
 test "an I/O error at any sector gives the rescue that scratching it does" with scenarios {
   read = each(0..28)
-  with_disk(() => {
+  with_small_disk(() => {
     checked = run_with_error("d check", 2 + read)
     salvaged = run_with_error("d salvage e", 2 + read)
 
     // The spares are read first.
     all = List.filled_by(28, position => position)
-    scratch_positions([all.sorted_by(position => position % 4 != position / 4 % 4)[read]])
+    scratch_positions([all.sorted_by(position => position != small_spare(position / 4))[read]])
     expect Rescue { checked, salvaged, saved: read_file_bytes("e") } == rescue_into("f")
   })
 }
 
 test "an I/O error at the header stops any command, and at a spare, all but a rescue"
     with scenarios {
-  with_disk(() => {
+  with_small_disk(() => {
     before = image_bytes()
     refused = failure(2, "\"d\": the system reported an error")
     for command in ["d check", "d salvage e"] { expect run_with_error(command, 1) == refused }
@@ -960,7 +889,7 @@ test "a Mac script, and a rescue that brings back the removed disk that has room
     + "idle 5000\rput DUNE {boxed_set("Dune", 5)}\rremove LOOM\r"
     + "begin\rremove ELITE\rremove KEEN\rput ZORK Zork\rcommit\rput {qbasic}\r"
 
-  scenarios.run(main, autostart: false, files: [("mac.txt", script)], () => {
+  with_machine(files: [("mac.txt", script)], () => {
     expect output_of("d format --tracks 6 --sectors 7 --spares 3")
       == "formatted 24 pages and 18 spares\n"
     expect output_of("d run mac.txt") == """
@@ -1000,7 +929,7 @@ test "a small disk with its own timing runs out of spares, and then out of room"
   script = "{puts[..3].join("")}idle 45\n{puts[3..].join("")}"
     + "put {elite}\nget ELITE\nput {in_volumes("Myst")}\nput LOOM Loom\n"
 
-  scenarios.run(main, autostart: false, () => {
+  with_machine(() => {
     timing = "--sector-us 10000 --step-us 2500 --settle-us 7000"
     expect output_of("d format --tracks 3 --sectors 4 --spares 2 {timing}")
       == "formatted 6 pages and 6 spares\n"
@@ -1033,7 +962,7 @@ test "a small disk with its own timing runs out of spares, and then out of room"
 }
 
 test "the help lists every command" with scenarios {
-  with_disk(() => {
+  with_small_disk(() => {
     expect output_of("d --help") == """
       usage: floppy IMAGE COMMAND
       Keeps a catalog of disks on a simulated floppy, which commits wherever its head is.
