@@ -1,6 +1,6 @@
 // What the tests of commands share. They run the real main on a simulated machine, where the image
 // is the file d.
-import server/scenarios { CommandResult, read_file_bytes, run_command, write_file }
+import server/scenarios { CommandResult, main_host, read_file_bytes, run_command, write_file }
 import ../main
 
 // Runs a scene on a machine that has these files, and no image yet.
@@ -80,6 +80,27 @@ pub fn failure(exit_code: Int, message: Str) -> CommandResult {
 }
 
 pub const warning = "floppy: 1 spare can't be read, so the latest changes may be missing\n"
+
+// Runs a command that meets an I/O error after this many calls to the disk. It takes one to open
+// the image, one to read its header, and then one for each sector.
+pub fn run_with_error(arguments: Str, calls: Int) -> CommandResult {
+  main_host().edit_disk(disk => { disk.failing_calls = [calls] })
+  run_command(arguments)
+}
+
+// Expects `check` and then `salvage e` to print these lines, count this many disks and exit with 3.
+// If `error_after` is given, each meets an I/O error after that many calls.
+pub fn expect_loss(lines: Str, disks: Int, stderr: Str = "", error_after: Int? = none) {
+  for (command, verb) in [("d check", "found"), ("d salvage e", "saved")] {
+    outcome = match error_after {
+      some(calls) => run_with_error(command, calls)
+      none => run_command(command)
+    }
+
+    expect outcome
+      == CommandResult { exit_code: 3, stdout: "{lines}{verb} {disks} disks\n", stderr }
+  }
+}
 
 pub fn image_bytes() -> List<u8> { read_file_bytes("d") else panic("no image") }
 
