@@ -1,21 +1,29 @@
-// These tests run the real main on a simulated machine.
+// How main reads its command line, and reports a failure. The tests of what each command does are
+// in commands/.
 import shlex
-import server/scenarios { check_all_or_nothing, check_concurrent, run_command, write_file }
-import ./commands/scenes {
-  Concurrent, damage, expect_loss, failure, output_of, warning, with_small_disk, with_standard_disk,
-}
+import server/scenarios { run_command, write_file }
+import ./commands/scenes { damage, failure, output_of, with_small_disk }
 
-test "a catalog on a standard disk" with scenarios {
-  with_standard_disk([], () => {
-    expect output_of("d list") == ""
-    expect output_of("d put G2 Zork II") == "commit 1: wrote 3:3 in 33.3 ms\n"
-    expect output_of("d put G1 'Elite, disk 1'") == "commit 2: wrote 6:0 in 33.3 ms\n"
-    expect output_of("d put G2 Zork II") == "nothing to change\n"
-    expect output_of("d list") == "G1 Elite, disk 1\nG2 Zork II\n"
-    expect output_of("d sweep") == "swept 2 pages home in 633.3 ms, checkpoint at 4:4\n"
-    expect output_of("d remove G1") == "commit 4: wrote 6:0 in 33.3 ms\n"
-    expect output_of("d get G2") == "G2 Zork II\n"
-    expect output_of("d list") == "G2 Zork II\n"
+test "the help lists every command" with scenarios {
+  with_small_disk(() => {
+    expect output_of("d --help") == """
+      usage: floppy IMAGE COMMAND
+      Keeps a catalog of disks on a simulated floppy, which commits wherever its head is.
+        format                    make a new image, with an empty catalog
+        put LABEL DESCRIPTION...  add a disk, or change its description
+        remove LABEL              take a disk out of the catalog
+        get LABEL                 print one disk
+        list                      print every disk, in order of label
+        sweep                     carry the journal's pages home, and free its spares
+        inspect                   show the commits that recovery finds, and a map of the disk
+        run SCRIPT                carry out a script, and print where each commit went
+        report SCRIPT             time a script against fixed journals, changing nothing
+        scratch PLACE...          fill the sector at each TRACK:SECTOR with zeros, as damage
+        check                     read every sector, and say what's damaged and how many disks are left
+        salvage NEW               check the disk, and save what's left in a new image
+        -h, --help
+
+      """
   })
 }
 
@@ -88,64 +96,5 @@ test "up to its label, put is read like any other command" with scenarios {
     _ = output_of("d put -- -A text")
     _ = output_of("d put -3 text")
     expect output_of("d list") == "-3 text\n-A text\nA Elite\nB Zork\n"
-  })
-}
-
-test "two commands at once act as if one ran after the other" (
-  first: Concurrent,
-  second: Concurrent,
-) with scenarios {
-  with_small_disk(() => check_concurrent(first.arguments, second.arguments, reads: ["d list"]))
-}
-
-test "whatever fails, a command happens whole or not at all" with scenarios {
-  command = each("d put A Frontier", "d remove B", "d sweep", "e format --tracks 2")
-  with_small_disk(() => check_all_or_nothing(command, reads: ["d list", "e list"]))
-}
-
-test "whatever fails, a commit that has to sweep first happens whole or not at all" with scenarios {
-  with_small_disk(() => {
-    for label in ["C", "D", "E"] { _ = output_of("d put {label} Myst") }
-    check_all_or_nothing("d put A Frontier", reads: ["d list"])
-  })
-}
-
-test "the rescue that README.md shows" with scenarios {
-  with_standard_disk(["run s"], () => {
-    whole = output_of("d list")
-    expect output_of("d scratch 17:16 69:3") == "scratched 2 sectors\n"
-    expect run_command("d list")
-      == failure(3, "the disk is damaged: the journal's record 22 can't be read")
-
-    lines = "bad home at 17:16, so page 269 is taken from old commit 8\nbad spare at 69:3\n"
-      + "record 22 is lost, so changes up to it may be missing\n"
-    expect_loss(lines, disks: 17, stderr: warning)
-    expect output_of("e get GAME-04") == "GAME-04 Prince of Persia\n"
-    expect output_of("e get GAME-05") == "GAME-05 SimCity\n"
-    _ = output_of("e put GAME-04 Prince of Persia, bad sector in level 8")
-    expect output_of("e check") == "found 17 disks\n" and output_of("e list") == whole
-  })
-}
-
-test "the help lists every command" with scenarios {
-  with_small_disk(() => {
-    expect output_of("d --help") == """
-      usage: floppy IMAGE COMMAND
-      Keeps a catalog of disks on a simulated floppy, which commits wherever its head is.
-        format                    make a new image, with an empty catalog
-        put LABEL DESCRIPTION...  add a disk, or change its description
-        remove LABEL              take a disk out of the catalog
-        get LABEL                 print one disk
-        list                      print every disk, in order of label
-        sweep                     carry the journal's pages home, and free its spares
-        inspect                   show the commits that recovery finds, and a map of the disk
-        run SCRIPT                carry out a script, and print where each commit went
-        report SCRIPT             time a script against fixed journals, changing nothing
-        scratch PLACE...          fill the sector at each TRACK:SECTOR with zeros, as damage
-        check                     read every sector, and say what's damaged and how many disks are left
-        salvage NEW               check the disk, and save what's left in a new image
-        -h, --help
-
-      """
   })
 }
