@@ -101,9 +101,9 @@ pub fn FailingMedium.cut_power(edit self) {
 }
 
 // Whether a home looks out of date, or would if the power failed now.
-fn FailingMedium.has_old_home(self) -> Bool {
-  not Readable(@layout, @cached).old_homes().is_empty()
-    or not Readable(@layout, @saved).old_homes().is_empty()
+fn FailingMedium.has_out_of_date_home(self) -> Bool {
+  not Readable(@layout, @cached).out_of_date_homes().is_empty()
+    or not Readable(@layout, @saved).out_of_date_homes().is_empty()
 }
 
 fn pages_of(edit pager: Pager) -> List<Page> {
@@ -173,7 +173,7 @@ fn crash_repeatedly(layout: Layout, seed: u32) {
     if rng.chance(0.6) { medium.cut_power() }
     seen = pages_on(edit medium)
     expect model.possible.has(seen)
-    expect not medium.has_old_home()
+    expect not medium.has_out_of_date_home()
 
     // A commit that has been seen to be missing never comes back.
     while model.possible.last() != seen { _ = model.possible.pop() }
@@ -257,7 +257,7 @@ fn forget_repeatedly(layout: Layout, seed: u32) {
     if rng.chance(0.2) { medium.cut_power() }
     if rng.chance(0.2) {
       expect model.possible.has(pages_on(edit medium))
-      expect not medium.has_old_home()
+      expect not medium.has_out_of_date_home()
     }
   }
 }

@@ -71,7 +71,7 @@ pub fn Readable.is_whole(self, serial: Serial) -> Bool {
 }
 
 // The homes that are out of date, as the ticket words it.
-pub fn Readable.old_homes(self) -> List<Version> {
+pub fn Readable.out_of_date_homes(self) -> List<Version> {
   @homes.filter(home => @entries.any(entry => {
     Version { number, serial, .. } = entry.version
     number == home.number

@@ -2,7 +2,7 @@
 import ./bucket { Bucket, Item }
 import ./catalog { first_page }
 import ./recovery { Damage }
-import ./remains { Remains, Remnant }
+import ./remains { Remains, Displacement }
 import ./sector { PageNumber, Serial, Version }
 
 // An item, and the version of a page that has it.
@@ -25,9 +25,9 @@ pub fn buckets(remains: Remains, page_count: Size) -> List<Bucket> {
   }
 
   found = newest_of(sightings_in(remains.pages.values() + remains.old_copies.values()))
-  if remains.remnants.is_empty() { return place(found.values(), page_count) }
+  if remains.displacements.is_empty() { return place(found.values(), page_count) }
 
-  displaced = displaced_by(remains.remnants)
+  displaced = displaced_by(remains.displacements)
   var kept = add_what_fits(found, displaced)
 
   // If an old copy has one displaced label, its room may go to a larger item that then crowds out a
@@ -47,12 +47,11 @@ fn sightings_in(versions: [Version]) -> List<Sighting> {
   })
 }
 
-// The items that these entries took off their pages, in order of label and then newest first. Each
-// was either removed, or moved to a page whose entry may be lost, and nothing can tell which.
-fn displaced_by(remnants: [Remnant]) -> List<Sighting> {
-  displaced = remnants.flat_map(remnant => {
-    stayed = Set.of(sightings_in([remnant.entry]).map(seen => seen.item.label))
-    sightings_in([remnant.previous]).filter(seen => not stayed.has(seen.item.label))
+// The displaced items, in order of label and then newest first.
+fn displaced_by(displacements: [Displacement]) -> List<Sighting> {
+  displaced = displacements.flat_map(displacement => {
+    stayed = Set.of(sightings_in([displacement.entry]).map(seen => seen.item.label))
+    sightings_in([displacement.previous]).filter(seen => not stayed.has(seen.item.label))
   })
 
   displaced.sorted_by(seen => (seen.item.label[..], ~seen.serial))
@@ -96,7 +95,7 @@ fn newest_of(sightings: [Sighting]) -> Map<Text, Sighting> {
   newest
 }
 
-// Every reach is worked out again, since the page that had it may be lost or out of date.
+// Every reach is worked out again, since the page that had it may be lost or old.
 fn place(sightings: [Sighting], page_count: Size) -> List<Bucket> {
   claim result.size == page_count
   claim every seen in sightings { is_within_reach(result, seen) }

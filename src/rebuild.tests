@@ -11,11 +11,15 @@ fn version(number: PageNumber, serial: Serial, items: [Item]) -> Version {
   Version { number, serial, page: bucket.encode(Bucket { reach: 9, items }) }
 }
 
-fn left(pages: [Version], remnants: [Remnant] = [], old_copies: [Version] = []) -> Remains {
+fn left(
+  pages: [Version],
+  displacements: [Displacement] = [],
+  old_copies: [Version] = [],
+) -> Remains {
   Remains {
     pages: Map.of(pages, page => (page.number, page)),
     old_copies: Map.of(old_copies, page => (page.number, page)),
-    remnants,
+    displacements,
     lost_record: none,
   }
 }
@@ -41,27 +45,29 @@ test "a page that isn't a bucket is damage" {
 
 test "displaced disks are kept in order of label, while they fit" {
   (a, b, c, later) = (sized("a", 100), sized("b", 200), sized("c", 150), sized("z", 228))
-  remnant = Remnant { entry: version(0, 5, []), previous: version(0, 1, [c, b, a]) }
-  expect items_of(left([version(0, 6, [later])], [remnant])) == [[later, a, c], [], []]
+  displacement = Displacement { entry: version(0, 5, []), previous: version(0, 1, [c, b, a]) }
+  expect items_of(left([version(0, 6, [later])], [displacement])) == [[later, a, c], [], []]
 }
 
 test "a displaced disk gets its newest description that fits" {
   (older, newer) = (sized("a", 10), sized("a", 100))
-  remnants = [
-    Remnant { entry: version(0, 9, []), previous: version(0, 1, [older]) },
-    Remnant { entry: version(1, 6, []), previous: version(1, 5, [newer]) },
+  displacements = [
+    Displacement { entry: version(0, 9, []), previous: version(0, 1, [older]) },
+    Displacement { entry: version(1, 6, []), previous: version(1, 5, [newer]) },
   ]
 
   (snug, large) = (sized("z", 378), sized("z", 379))
-  expect items_of(left([version(1, 10, [snug])], remnants)) == [[], [snug, newer], []]
-  expect items_of(left([version(1, 10, [large])], remnants)) == [[older], [large], []]
+  expect items_of(left([version(1, 10, [snug])], displacements)) == [[], [snug, newer], []]
+  expect items_of(left([version(1, 10, [large])], displacements)) == [[older], [large], []]
 }
 
 test "a disk that the entry still has, or that's saved anyway, isn't brought back" {
   (stayed, moved, older) = (Item("a", "stayed"), Item("b", "moved"), Item("b", "older"))
-  remnants = [Remnant { entry: version(0, 5, [stayed]), previous: version(0, 4, [stayed, older]) }]
+  displacements = [
+    Displacement { entry: version(0, 5, [stayed]), previous: version(0, 4, [stayed, older]) },
+  ]
   (emptied, other) = (version(0, 6, []), version(1, 1, [moved]))
-  remains = each(left([emptied, other], remnants), left([emptied], remnants, [other]))
+  remains = each(left([emptied, other], displacements), left([emptied], displacements, [other]))
   expect items_of(remains) == [[], [moved], []]
 }
 
@@ -69,11 +75,11 @@ test "an old copy never makes one displaced disk crowd out another" {
   (a, b, c, later) = (sized("a", 100), sized("b", 200), sized("c", 150), sized("z", 228))
   (pages, copies) = ([version(0, 6, [later])], [version(1, 1, [a])])
   entry = version(0, 5, [])
-  crowded = Remnant { entry, previous: version(0, 4, [a, b, c]) }
+  crowded = Displacement { entry, previous: version(0, 4, [a, b, c]) }
   expect items_of(left(pages, [crowded], copies)) == [[later, c], [a], []]
 
   // With no third to crowd out, the room is used.
-  roomy = Remnant { entry, previous: version(0, 4, [a, b]) }
+  roomy = Displacement { entry, previous: version(0, 4, [a, b]) }
   expect items_of(left(pages, [roomy], copies)) == [[later, b], [a], []]
 }
 

@@ -9,12 +9,14 @@ import ./sector { PageNumber, Serial, Version }
 pub data Remains {
   pages: Map<PageNumber, Version>,       // those that aren't lost
   old_copies: Map<PageNumber, Version>,  // of those that are, where a spare still has one
-  remnants: List<Remnant>,               // these may have taken disks off their pages
-  lost_record: Serial?,                  // the newest, if there are several
+  displacements: List<Displacement>,
+  lost_record: Serial?,  // the newest, if there are several
 }
 
-// An entry of a commit that counts but isn't whole, and its page's previous readable version.
-pub data Remnant { entry: Version, previous: Version }
+// An entry of a commit that counts but isn't whole, and its page's previous readable version. A
+// disk is displaced if that version has it and the entry doesn't. It was either removed, or moved
+// to a page whose entry may be lost, and nothing can tell which.
+pub data Displacement { entry: Version, previous: Version }
 
 pub fn Remains.new(records: Records, homes: [Version]) -> Remains {
   // Each page is in its newest version, from its home or from a commit that counts.
@@ -59,11 +61,13 @@ pub fn Remains.new(records: Records, homes: [Version]) -> Remains {
     }
   }
 
-  // A remnant's previous version is never an old copy, or from a torn commit.
-  claim every remnant in result.remnants { is_usable(remnant.previous, records, homes) }
+  // A displacement's previous version is never an old copy, or from a torn commit.
+  claim every displacement in result.displacements {
+    is_usable(displacement.previous, records, homes)
+  }
 
   // There are none unless a record is reported as lost.
-  claim result.lost_record is not none or result.remnants.is_empty()
+  claim result.lost_record is not none or result.displacements.is_empty()
 
   saved = once_whole(records, homes)
   checkpoint = records.newest_checkpoint()
@@ -77,13 +81,13 @@ pub fn Remains.new(records: Records, homes: [Version]) -> Remains {
   pages = recovery.replay(versions)
   copies = saved.flat_map(record => record.versions).filter(it => not pages.has(it.number))
   old_copies = recovery.replay(copies)
-  remnants = find_remnants(counted, versions)
-  Remains { pages, old_copies, remnants, lost_record: newest_lost(records, homes) }
+  displacements = find_displacements(counted, versions)
+  Remains { pages, old_copies, displacements, lost_record: newest_lost(records, homes) }
 }
 
 // Leaves out an entry if its page has no earlier version.
-fn find_remnants(counted: [Record], versions: [Version]) -> List<Remnant> {
-  claim every remnant in result { versions.has(remnant.previous) }
+fn find_displacements(counted: [Record], versions: [Version]) -> List<Displacement> {
+  claim every displacement in result { versions.has(displacement.previous) }
   claim result.is_empty() or any record in counted { not record.is_whole() }
 
   entries = counted.filter(record => not record.is_whole()).flat_map(record => record.versions)
@@ -92,7 +96,7 @@ fn find_remnants(counted: [Record], versions: [Version]) -> List<Remnant> {
   entries.filter_map(entry => {
     at = history.partition_point(it => (it.number, it.serial) < (entry.number, entry.serial))
     previous = try history.get(at - 1)
-    if previous.number == entry.number { Remnant { entry, previous } } else { none }
+    if previous.number == entry.number { Displacement { entry, previous } } else { none }
   })
 }
 

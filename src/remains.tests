@@ -99,21 +99,21 @@ test "part of an old commit gives a copy only if a link or a home names it" {
   expect copies_of(part, [none, 2]) == [none, none]
 }
 
-// Returns the serials of each remnant's entry and previous version.
-fn remnants_of(spares: [Contents], homes: [Serial?]) -> List<(Serial, Serial)> {
-  remains_of(spares, homes).remnants.map(it => (it.entry.serial, it.previous.serial))
+// Returns the serials of each displacement's entry and previous version.
+fn displacements_of(spares: [Contents], homes: [Serial?]) -> List<(Serial, Serial)> {
+  remains_of(spares, homes).displacements.map(it => (it.entry.serial, it.previous.serial))
 }
 
-test "a remnant's previous version is from the home or a commit that counts" {
+test "a displacement's previous version is from the home or a commit that counts" {
   part: List<Contents> = [entry(1, 0, 0), :checkpoint(2), entry(5, 0, 4, 2), entry(6, 0, 5)]
-  expect remnants_of(part, [1]) == [(5, 1)]
-  expect remnants_of(part + [entry(4, 0, 2)], [1]) == [(5, 4)]
+  expect displacements_of(part, [1]) == [(5, 1)]
+  expect displacements_of(part + [entry(4, 0, 2)], [1]) == [(5, 4)]
 
   // Not from a torn commit, an old copy, a home that's as new, or another page.
-  expect remnants_of(part + [entry(3, 0, 2, 2)], [1]) == [(5, 1)]
-  expect remnants_of(part, [each(none, 5, 6), 1]) == []
+  expect displacements_of(part + [entry(3, 0, 2, 2)], [1]) == [(5, 1)]
+  expect displacements_of(part, [each(none, 5, 6), 1]) == []
 }
 
-test "a commit that's whole or torn has no remnants" {
-  expect remnants_of([:checkpoint(0), entry(1, 0, 0), entry(2, 0, 1, 2)], [0]) == []
+test "a commit that's whole or torn has no displacements" {
+  expect displacements_of([:checkpoint(0), entry(1, 0, 0), entry(2, 0, 1, 2)], [0]) == []
 }

@@ -55,22 +55,22 @@ fn newest_items(versions: [Version]) -> Map<Text, Placed> {
 }
 
 // What the entries of commits that count, but aren't whole, took off their pages.
-fn Readable.taken_off(self, versions: [Version]) -> List<Placed> {
-  var taken = List<Placed>()
+fn Readable.displaced(self, versions: [Version]) -> List<Placed> {
+  var displaced = List<Placed>()
   for entry in @entries.map(entry => entry.version) {
     if not @counts(entry.serial) or @is_whole(entry.serial) { continue }
     earlier = versions.filter(it => it.number == entry.number and it.serial < entry.serial)
     previous = earlier.max_by(it => it.serial) else continue
     for item in items_in(previous) {
-      if items_in(entry).all(it => it.label != item.label) { taken.push((item, previous)) }
+      if items_in(entry).all(it => it.label != item.label) { displaced.push((item, previous)) }
     }
   }
 
-  taken.sorted_by(((item, version)) => (item.label[..], -Int(version.serial)))
+  displaced.sorted_by(((item, version)) => (item.label[..], -Int(version.serial)))
 }
 
-fn keep_what_fits(take saved: Map<Text, Placed>, taken: [Placed]) -> Map<Text, Placed> {
-  for (item, version) in taken {
+fn keep_what_fits(take saved: Map<Text, Placed>, displaced: [Placed]) -> Map<Text, Placed> {
+  for (item, version) in displaced {
     neighbors = saved.values().filter(it => it.1.number == version.number).map(it => it.0)
     size = (neighbors + [item]).sum(it => "{it.line()}\n".size)
     if not saved.has(item.label) and size <= 478 { saved[item.label] = (item, version) }
@@ -85,9 +85,9 @@ fn unreadable_places(layout: Layout, sectors: [Sector]) -> List<Address> {
   })
 }
 
-fn with_old_homes_scratched(layout: Layout, sectors: [Sector]) -> List<Sector> {
+fn with_out_of_date_homes_scratched(layout: Layout, sectors: [Sector]) -> List<Sector> {
   var scratched = copy sectors
-  for home in Readable(layout, sectors).old_homes() {
+  for home in Readable(layout, sectors).out_of_date_homes() {
     scratched[layout.shape.position(layout.homes[home.number])] = sector.wiped
   }
 
@@ -96,13 +96,13 @@ fn with_old_homes_scratched(layout: Layout, sectors: [Sector]) -> List<Sector> {
 
 // The rules of `check`, as its tickets word them, except that an old copy never costs a label.
 fn model(layout: Layout, sectors: [Sector], takes_copies: Bool = true) -> Findings {
-  scratched = with_old_homes_scratched(layout, sectors)
+  scratched = with_out_of_date_homes_scratched(layout, sectors)
   readable = Readable(layout, scratched)
   bad = unreadable_places(layout, scratched)
   versions = readable.homes + readable.entries
     .map(entry => entry.version)
     .filter(version => readable.counts(version.serial))
-  taken = readable.taken_off(versions)
+  displaced = readable.displaced(versions)
   var lines = List<Text>(), copies = List<Version>()
   for address in bad {
     place = "{address.track}:{address.sector}"
@@ -121,10 +121,10 @@ fn model(layout: Layout, sectors: [Sector], takes_copies: Bool = true) -> Findin
     }
   }
 
-  var saved = keep_what_fits(newest_items(versions + copies), taken)
-  without_copies = keep_what_fits(newest_items(versions), taken)
+  var saved = keep_what_fits(newest_items(versions + copies), displaced)
+  without_copies = keep_what_fits(newest_items(versions), displaced)
   if not without_copies.keys().all(label => saved.has(label)) {
-    saved = keep_what_fits(newest_items(versions + copies), without_copies.values() + taken)
+    saved = keep_what_fits(newest_items(versions + copies), without_copies.values() + displaced)
   }
 
   lost =
@@ -233,13 +233,14 @@ fn check_restored(
   latest: [Item],
   committed: [Item],
 ) {
-  expect served(layout, restored) == served(layout, with_old_homes_scratched(layout, restored))
+  expect served(layout, restored)
+    == served(layout, with_out_of_date_homes_scratched(layout, restored))
   (_, saved) = check_against_model(layout, restored)
   expect saved.all(item => committed.has(item))
 
   // If the spares give all of them away, no old page is served and no loss is hidden.
   var noticed = copy current
-  for home in Readable(layout, restored).old_homes() {
+  for home in Readable(layout, restored).out_of_date_homes() {
     position = layout.shape.position(layout.homes[home.number])
     noticed[position] = restored[position]
   }
