@@ -25,19 +25,7 @@ pub fn buckets(remains: Remains, page_count: Size) -> List<Bucket> {
   }
 
   found = newest_of(sightings_in(remains.pages.values() + remains.old_copies.values()))
-  if remains.displacements.is_empty() { return place(found.values(), page_count) }
-
-  displaced = displaced_by(remains.displacements)
-  var kept = add_what_fits(found, displaced)
-
-  // If an old copy has one displaced label, its room may go to a larger item that then crowds out a
-  // third. But an old copy must never cost a label, so then those that fit without copies go first.
-  without_copies = add_what_fits(newest_of(sightings_in(remains.pages.values())), displaced)
-  if without_copies.any((label, _) => not kept.has(label)) {
-    kept = add_what_fits(found, without_copies.values() + displaced)
-  }
-
-  place(kept.values(), page_count)
+  place(with_displaced(found, remains).values(), page_count)
 }
 
 fn sightings_in(versions: [Version]) -> List<Sighting> {
@@ -45,6 +33,26 @@ fn sightings_in(versions: [Version]) -> List<Sighting> {
     found = bucket.decode(version.page) else fail Damage.bad_page(version.number)
     found.items.map(item => Sighting { item, number: version.number, serial: version.serial })
   })
+}
+
+// Adds as many displaced items as fit. They go in order of label, unless an old copy would then
+// cost a label.
+//
+// That can happen if an old copy has one displaced label, whose room goes to a larger item, which
+// crowds out a third. Then the items that a rescue with no old copies would keep go first.
+fn with_displaced(take found: Map<Text, Sighting>, remains: Remains) -> Map<Text, Sighting> {
+  claim if succeeds {
+    every label, seen in found { result.get(label) == seen }
+  }
+
+  // Most rescues have none, and the rest of this would read every page again.
+  displaced = displaced_by(remains.displacements)
+  if displaced.is_empty() { return found }
+
+  in_order = add_what_fits(found, displaced)
+  without_copies = add_what_fits(newest_of(sightings_in(remains.pages.values())), displaced)
+  costs_a_label = without_copies.any((label, _) => not in_order.has(label))
+  if costs_a_label { add_what_fits(found, without_copies.values() + displaced) } else { in_order }
 }
 
 // The displaced items, in order of label and then newest first.

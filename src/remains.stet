@@ -9,8 +9,8 @@ import ./sector { PageNumber, Serial, Version }
 pub data Remains {
   pages: Map<PageNumber, Version>,       // those that aren't lost
   old_copies: Map<PageNumber, Version>,  // of those that are, where a spare still has one
-  displacements: List<Displacement>,
-  lost_record: Serial?,  // the newest, if there are several
+  displacements: List<Displacement>,     // in no particular order
+  lost_record: Serial?,                  // the newest, if there are several
 }
 
 // An entry of a commit that counts but isn't whole, and its page's previous readable version. A
