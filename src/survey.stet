@@ -33,22 +33,15 @@ pub fn Survey.new(layout: Layout) -> Survey fails Damage {
     every home in homes { not is_out_of_date(home, records) }
   }
 
-  // What the rules find is passed on, and no page goes missing without a word.
+  // The lost record is passed on. There's a loss just if a record or a page is lost, even a page
+  // that has an old copy.
   claim if succeeds {
     any Remains.new(_, _) returned remains {
-      result.lost_record == remains.lost_record and every number: PageNumber {
-        if number < layout.homes.size { remains.pages.has(number) or result.has_loss() }
-      }
-    }
-  }
-
-  // Whether there's a loss doesn't depend on the old copies.
-  claim if succeeds {
-    any Remains.new(_, _) returned remains {
-      result.has_loss()
-        == (remains.lost_record is not none or any number: PageNumber {
-          number < layout.homes.size and not remains.pages.has(number)
-        })
+      result.lost_record == remains.lost_record
+        and result.has_loss()
+          == (remains.lost_record is not none or any number: PageNumber {
+            number < layout.homes.size and not remains.pages.has(number)
+          })
     }
   }
 
