@@ -3,7 +3,7 @@ import random
 import ./drive { Timing }
 import ./layout { Layout, Shape, min_spares }
 import ./medium { Memory }
-import ./mount
+import ./new_disk
 import ./sector { Entry, Page, PageNumber, Sector, Serial, Version, page_size }
 
 // It has 8 spares and 16 pages. A turn takes 600, and a move to the next track takes 80.
@@ -41,7 +41,7 @@ pub fn filled(numbers: [PageNumber], byte: u8) -> Map<PageNumber, Page> {
 }
 
 pub fn blank_disk(layout: Layout = small_layout()) -> Memory {
-  Memory { sectors: mount.format(layout, List.filled(layout.homes.size, page_of(0))) }
+  Memory { sectors: new_disk.sectors_of(layout, List.filled(layout.homes.size, page_of(0))) }
 }
 
 // What a disk's readable sectors hold.

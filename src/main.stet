@@ -7,11 +7,13 @@ import system
 import ./bucket { BadItem, Bucket, Item }
 import ./catalog { Change, Refusal }
 import ./drive { Drive, SectorCount, SectorTime, SeekTime, Timing }
+import ./head
 import ./image { Image, NotAnImage }
 import ./inspect
 import ./layout { Layout, Shape, SparesPerTrack, TrackCount }
 import ./medium { Medium, PowerLost }
 import ./mount
+import ./new_disk
 import ./pager { Pager, TooLarge, Vanished }
 import ./power_cut { PowerCut }
 import ./recovery { Damage }
@@ -45,10 +47,10 @@ claim never uses Spares.release_all_but except [Pager.write_checkpoint]
 
 // The head and the clock move for each read and write, and otherwise only time passes, while idle.
 // A plan moves its own copy of the drive. Scratching and surveying have no drive.
-claim never uses Medium.read except [mount.read_bytes, Medium.refresh, scratch.wipe, Survey.new]
+claim never uses Medium.read except [head.read_bytes, Medium.refresh, scratch.wipe, Survey.new]
 claim never uses Survey.new except [examine]
 claim never uses Drive.new except [mount.recover]
-claim never uses Drive.pass_over except [mount.read_bytes, Pager.write, Drive.plan_pass]
+claim never uses Drive.pass_over except [head.read_bytes, Pager.write, Drive.plan_pass]
 claim never uses Drive.rest_until except [Pager.idle]
 
 // Every command but `check` and `salvage` needs a whole file.
@@ -165,7 +167,7 @@ fn format(path: Path, options: Format) {
   shape = Shape { tracks, spares_per_track: spares, timing }
   disk_layout = Layout(shape, :scattered)
   pages = List.filled(disk_layout.homes.size, bucket.encode(Bucket {}))
-  image.create(path, shape, mount.format(disk_layout, pages))
+  image.create(path, shape, new_disk.sectors_of(disk_layout, pages))
   Console.print(
     "formatted {pages.size.with_noun("page", "pages")} and {shape.spare_count()} spares"
   )
@@ -278,7 +280,7 @@ fn salvage(path: Path, new_path: Path) {
 
   (disk_layout, found) = examine(path)
   pages = found.buckets.map(page => bucket.encode(page))
-  image.create(new_path, disk_layout.shape, mount.format(disk_layout, pages))
+  image.create(new_path, disk_layout.shape, new_disk.sectors_of(disk_layout, pages))
   print_survey(found, "saved")
 }
 

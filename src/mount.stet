@@ -1,27 +1,13 @@
-// Makes a new disk, and finds the journal on a used one.
-import ./drive { Address, Drive, has_passed_over }
+// Recovers a disk: reads its spares, and finds the journal among them.
+import ./drive { Address, Drive }
+import ./head
 import ./layout { Layout }
 import ./medium { Medium }
 import ./recovery { Damage, Record, Records, Scan, are_pages_of, is_chain, serial_in }
-import ./sector { Contents, Page, PageNumber, Sector, Serial, Version }
+import ./sector { Contents, PageNumber, Serial, Version }
 import ./spares { Spares }
 import ./swept { Swept, is_out_of_date }
-
-// Returns the sectors of a disk whose pages are all home, and whose journal is just a checkpoint.
-// Even an unused spare has a checksum, so that one that's been wiped can be told from it.
-pub fn format(layout: Layout, pages: [Page]) -> List<Sector> {
-  require pages.size == layout.homes.size
-
-  var sectors = layout.shape.addresses().map(address => sector.encode(:unused, address))
-  first = layout.spares[0]
-  sectors[layout.shape.position(first)] = sector.encode(:checkpoint(0), first)
-  for number, home in layout.homes {
-    version = Version { number: u16(number), serial: 0, page: pages[number] }
-    sectors[layout.shape.position(home)] = sector.encode(:home(version), home)
-  }
-
-  sectors
-}
+import ./warning
 
 // What recovery found.
 pub type Mount {
@@ -120,14 +106,8 @@ pub fn recover(layout: Layout) -> Mount {
 
   swept = Swept(records)
   found = Mount { drive, chain, newest: records.newest(), unreadable, spares, away, swept, scan }
-  if not found.unreadable.is_empty() { warn(found.unreadable.size) }
+  if not found.unreadable.is_empty() { warning.unreadable_spares(found.unreadable.size) }
   found
-}
-
-// A last commit that went bad can't be told from one that a power cut tore, so both are dropped.
-pub fn warn(unreadable: Int) {
-  noun = if unreadable == 1 { "spare" } else { "spares" }
-  Log.line("floppy: {unreadable} {noun} can't be read, so the latest changes may be missing")
 }
 
 // Leaves out the spares that are torn or damaged.
@@ -143,7 +123,7 @@ fn scan_spares(edit drive: Drive, layout: Layout) -> Scan {
     invariant every spare, _ in scan { plan[..at].has(spare) }
     invariant every spare in plan[..at] { was_scanned(scan, spare) }
 
-    if read(edit drive, layout, address) is some(contents) and contents is not :home(_) {
+    if head.read(edit drive, layout, address) is some(contents) and contents is not :home(_) {
       scan[address] = contents
     }
   }
@@ -158,7 +138,7 @@ spec fn is_scan_of(layout: Layout, scan: Scan) -> Bool {
 }
 
 spec fn was_scanned(scan: Scan, spare: Address) -> Bool {
-  any read(_, _, address) returned contents {
+  any head.read(_, _, address) returned contents {
     address == spare and scan.get(spare) == if contents is some(:home(_)) { none } else { contents }
   }
 }
@@ -174,7 +154,7 @@ fn check_homes(edit drive: Drive, layout: Layout, tip: Serial) {
   for address in plan {
     invariant Medium.read never failed
 
-    if read(edit drive, layout, address) is some(:home(version)) and version.serial > tip {
+    if head.read(edit drive, layout, address) is some(:home(version)) and version.serial > tip {
       fail Damage.lost_record(version.serial)
     }
   }
@@ -185,33 +165,7 @@ spec fn has_checked_homes(layout: Layout, tip: Serial) -> Bool {
 }
 
 spec fn was_not_past(home: Address, tip: Serial) -> Bool {
-  any read(_, _, address) returned contents {
+  any head.read(_, _, address) returned contents {
     address == home and if contents is some(:home(version)) { version.serial <= tip }
   }
-}
-
-// Moves the head to a sector and reads it. Returns none if it's torn or damaged.
-pub fn read(edit drive: Drive, layout: Layout, address: Address) -> Contents? {
-  claim has_passed_over(old drive, drive, address)
-  claim Medium.read.calls.size <= 1
-  claim if succeeds {
-    any Medium.read(position) returned bytes {
-      position == layout.shape.position(address) and result == sector.decode(bytes, address)
-    }
-  }
-
-  sector.decode(read_bytes(edit drive, layout, address), address)
-}
-
-pub fn read_bytes(edit drive: Drive, layout: Layout, address: Address) -> Sector {
-  claim has_passed_over(old drive, drive, address)
-  claim Medium.read.calls.size <= 1
-  claim if succeeds {
-    any Medium.read(position) returned bytes {
-      position == layout.shape.position(address) and result == bytes
-    }
-  }
-
-  drive.pass_over(address)
-  Medium.read(layout.shape.position(address))
 }

@@ -2,6 +2,7 @@
 // a sweep carries its pages home later. A checkpoint ends the sweep, and frees the spares.
 // Opening a pager is in pager_opening.stet.
 import ./drive { Address, Drive, Micros, has_passed_over }
+import ./head
 import ./layout { Layout }
 import ./medium { Medium }
 import ./mount { Mount }
@@ -121,7 +122,7 @@ pub fn Pager.read(edit self, number: PageNumber) -> Page {
   // Any other page comes from its own home, never from a commit that recovery didn't find, and
   // never if a newer version is known to have gone there.
   claim if succeeds and not @away.has(number) {
-    any mount.read(_, _, address) returned contents {
+    any head.read(_, _, address) returned contents {
       address == @layout.homes[number]
         and contents is some(:home(version))
         and version.number == number
@@ -133,7 +134,7 @@ pub fn Pager.read(edit self, number: PageNumber) -> Page {
 
   if @away.get(number) is some(version) { return version.page }
   some(:home(version)) =
-    mount.read(edit @drive, @layout, @layout.homes[number]) else fail Damage.bad_page(number)
+    head.read(edit @drive, @layout, @layout.homes[number]) else fail Damage.bad_page(number)
   if version.number != number or version.serial > @tip or @swept.is_newer_than(version) {
     fail Damage.bad_page(number)
   }

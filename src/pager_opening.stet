@@ -119,7 +119,7 @@ fn Pager.reclaim(edit self, unreadable: [Address]) {
   claim before Pager.write(_, spare, writing) {
     match writing {
       :spoiled(had) =>
-        last mount.read_bytes(_, _, address) returned bytes and address == spare and bytes == had
+        last head.read_bytes(_, _, address) returned bytes and address == spare and bytes == had
       :wiped => was_spoiled(spare) and are_spoils_synced()
       :readable(_) => was_wiped(spare) and are_wipes_synced()
     }
@@ -130,7 +130,7 @@ fn Pager.reclaim(edit self, unreadable: [Address]) {
   for at, address in spoils {
     invariant every spare in spoils[..at] { was_spoiled(spare) }
 
-    had = mount.read_bytes(edit @drive, @layout, address)
+    had = head.read_bytes(edit @drive, @layout, address)
     @write(address, :spoiled(had))
   }
 

@@ -2,7 +2,7 @@ import random
 import ./catalog { Refusal }
 import ./disks { blank_disk, small_layout }
 import ./medium { Medium, Memory }
-import ./mount
+import ./new_disk
 import ./pager { Pager }
 
 with Medium = blank_disk()
@@ -96,7 +96,7 @@ test "whichever pages of a full catalog are lost, the rest can be found and chan
     .map(number => Version { number, serial: 0, page: pager.read(number) })
   items = versions.flat_map(kept => (bucket.decode(kept.page) else panic("no bucket")).items)
   pages = buckets(left(versions), 16).map(page => bucket.encode(page))
-  with Medium = Memory { sectors: mount.format(small_layout(), pages) } {
+  with Medium = Memory { sectors: new_disk.sectors_of(small_layout(), pages) } {
     pager = Pager.open(small_layout())
     expect catalog.list(edit pager) == items.sorted_by(item => item.label[..])
     for item in items {

@@ -5,6 +5,7 @@ import ./drive { Micros }
 import ./layout { Layout, Placement, Shape }
 import ./medium { Medium, Memory }
 import ./mount
+import ./new_disk
 import ./pager { Pager }
 import ./script { Step }
 import ./sector { Page }
@@ -41,7 +42,7 @@ pub fn compare(shape: Shape, pages: [Page], steps: [Step]) -> Text {
 }
 
 fn measure(layout: Layout, pages: [Page], steps: [Step]) -> Timings {
-  with Medium = Memory { sectors: mount.format(layout, pages) } {
+  with Medium = Memory { sectors: new_disk.sectors_of(layout, pages) } {
     var pager = Pager.open(layout), timings = Timings {}
     for step in steps {
       began = pager.drive.now

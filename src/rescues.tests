@@ -9,7 +9,7 @@ import ./disks { Readable, blank_disk, random_shape, small_layout }
 import ./drive { Address }
 import ./layout { Layout }
 import ./medium { Medium, Memory }
-import ./mount
+import ./new_disk
 import ./pager { Pager, TooLarge }
 import ./recovery { Damage }
 import ./sector { Page, Sector, Serial, Version }
@@ -185,7 +185,7 @@ fn listed(layout: Layout, sectors: [Sector]) -> List<Item>? {
 fn check_against_model(layout: Layout, sectors: [Sector]) -> (Survey, List<Item>) {
   found = with Medium = Memory { sectors } { Survey(layout) }
   pages = found.buckets.map(page => bucket.encode(page))
-  saved = with Medium = Memory { sectors: mount.format(layout, pages) } {
+  saved = with Medium = Memory { sectors: new_disk.sectors_of(layout, pages) } {
     var pager = Pager.open(layout)
     items = catalog.list(edit pager)
     for item in items { expect catalog.get(edit pager, item.label) == item }

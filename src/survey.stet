@@ -4,12 +4,12 @@ import ./bucket { Bucket }
 import ./drive { Address }
 import ./layout { Layout }
 import ./medium { Medium }
-import ./mount
 import ./rebuild
 import ./recovery { Damage, Records, Scan }
 import ./remains { Remains }
 import ./sector { Contents, PageNumber, Serial, Version }
 import ./swept { Swept, is_out_of_date }
+import ./warning
 
 pub type Survey {
   pub readonly bad_spares: List<Address>,
@@ -60,7 +60,7 @@ pub fn Survey.new(layout: Layout) -> Survey fails Damage {
   remains = Remains(records, homes.values())
   bad_homes = find_bad_homes(layout, homes, remains)
   bad_spares = layout.spares.filter(address => not scan.has(address))
-  if not bad_spares.is_empty() { mount.warn(bad_spares.size) }
+  if not bad_spares.is_empty() { warning.unreadable_spares(bad_spares.size) }
   buckets = rebuild.buckets(remains, layout.homes.size)
   Survey { bad_spares, bad_homes, lost_record: remains.lost_record, buckets }
 }
