@@ -1,13 +1,14 @@
 // Runs the pager beside a plain list of pages, on a medium that fails in every way that it may.
 import io
 import random
-import ./disks { Readable, blank_disk, filled, page_of, random_shape, small_layout }
+import ./disks { blank_disk, filled, page_of, random_shape, small_layout }
 import ./drive { Address }
 import ./layout { Layout }
 import ./medium { Medium }
 import ./mount
 import ./pager { Pager, Vanished }
 import ./recovery { Damage }
+import ./rescue_model { out_of_date_positions }
 import ./sector { Page, PageNumber, Sector, page_size, sector_size }
 
 pub data FailingMedium {
@@ -102,8 +103,8 @@ pub fn FailingMedium.cut_power(edit self) {
 
 // Whether a home looks out of date, or would if the power failed now.
 fn FailingMedium.has_out_of_date_home(self) -> Bool {
-  not Readable(@layout, @cached).out_of_date_homes().is_empty()
-    or not Readable(@layout, @saved).out_of_date_homes().is_empty()
+  not out_of_date_positions(@layout, @cached).is_empty()
+    or not out_of_date_positions(@layout, @saved).is_empty()
 }
 
 fn pages_of(edit pager: Pager) -> List<Page> {

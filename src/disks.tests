@@ -4,7 +4,7 @@ import ./drive { Timing }
 import ./layout { Layout, Shape, min_spares }
 import ./medium { Memory }
 import ./new_disk
-import ./sector { Entry, Page, PageNumber, Sector, Serial, Version, page_size }
+import ./sector { Page, PageNumber, page_size }
 
 // It has 8 spares and 16 pages. A turn takes 600, and a move to the next track takes 80.
 pub const small_shape = Shape {
@@ -42,41 +42,4 @@ pub fn filled(numbers: [PageNumber], byte: u8) -> Map<PageNumber, Page> {
 
 pub fn blank_disk(layout: Layout = small_layout()) -> Memory {
   Memory { sectors: new_disk.sectors_of(layout, List.filled(layout.homes.size, page_of(0))) }
-}
-
-// What a disk's readable sectors hold.
-pub data Readable {
-  checkpoints: List<Serial> = [],
-  entries: List<Entry> = [],
-  homes: List<Version> = [],
-}
-
-pub fn Readable.new(layout: Layout, sectors: [Sector]) -> Readable {
-  var readable = Readable {}
-  for position, address in layout.shape.addresses() {
-    match sector.decode(sectors[position], address) {
-      some(:checkpoint(serial)) => readable.checkpoints.push(serial)
-      some(:entry(entry)) => readable.entries.push(entry)
-      some(:home(version)) => readable.homes.push(version)
-      some(:unused) | none => {}
-    }
-  }
-
-  readable
-}
-
-pub fn Readable.is_whole(self, serial: Serial) -> Bool {
-  parts = @entries.filter(entry => entry.version.serial == serial)
-  parts.any(entry => entry.commit_size == parts.size)
-}
-
-// The homes that are out of date, as the ticket words it.
-pub fn Readable.out_of_date_homes(self) -> List<Version> {
-  @homes.filter(home => @entries.any(entry => {
-    Version { number, serial, .. } = entry.version
-    number == home.number
-      and serial > home.serial
-      and @is_whole(serial)
-      and @checkpoints.any(checkpoint => serial < checkpoint)
-  }))
 }

@@ -1,144 +1,21 @@
-// Surveys disks that have been through crashes and damage. What's found has to agree with a slow
-// model of the rules, and with what was really committed.
+// Surveys disks that have been through crashes and damage. What's found has to agree with the slow
+// model in rescue_model.tests, and with what was really committed.
 import io
 import random
 import ./bucket { Item }
 import ./catalog { Change, Refusal }
 import ./crashes { FailingMedium }
-import ./disks { Readable, blank_disk, random_shape, small_layout }
+import ./disks { blank_disk, random_shape, small_layout }
 import ./drive { Address }
 import ./layout { Layout }
 import ./medium { Medium, Memory }
 import ./new_disk
 import ./pager { Pager, TooLarge }
 import ./recovery { Damage }
-import ./sector { Page, Sector, Serial, Version }
+import ./rescue_model { Findings, out_of_date_positions, unreadable_places }
+import ./sector { Page, Sector }
 import ./survey { Survey }
 import ./wording
-
-data Findings { lines: List<Text>, items: List<Item>, has_loss: Bool }
-
-fn Readable.matters(self, serial: Serial) -> Bool { @checkpoints.all(other => other < serial) }
-
-fn Readable.names(self) -> List<Serial> {
-  @entries.map(entry => entry.parent) + @homes.map(home => home.serial)
-}
-
-fn Readable.may_be_torn(self, serial: Serial) -> Bool {
-  not @is_whole(serial) and not @names().has(serial)
-}
-
-fn Readable.counts(self, serial: Serial) -> Bool { @matters(serial) and not @may_be_torn(serial) }
-
-fn Readable.old_copy(self, page: Int) -> Version? {
-  @entries
-    .map(entry => entry.version)
-    .filter(version => version.number == page and not @may_be_torn(version.serial))
-    .max_by(version => version.serial)
-}
-
-fn items_in(version: Version) -> List<Item> {
-  (bucket.decode(version.page) else panic("no bucket")).items
-}
-
-// An item, and the version of a page that has it.
-type Placed = (Item, Version)
-
-fn newest_items(versions: [Version]) -> Map<Text, Placed> {
-  var items = Map<Text, Placed>()
-  for version in versions.sorted_by(version => version.serial) {
-    if versions.any(it => it.number == version.number and it.serial > version.serial) { continue }
-    for item in items_in(version) { items[item.label] = (item, version) }
-  }
-
-  items
-}
-
-// What the entries of commits that count, but aren't whole, took off their pages.
-fn Readable.displaced(self, versions: [Version]) -> List<Placed> {
-  var displaced = List<Placed>()
-  for entry in @entries.map(entry => entry.version) {
-    if not @counts(entry.serial) or @is_whole(entry.serial) { continue }
-    earlier = versions.filter(it => it.number == entry.number and it.serial < entry.serial)
-    previous = earlier.max_by(it => it.serial) else continue
-    for item in items_in(previous) {
-      if items_in(entry).all(it => it.label != item.label) { displaced.push((item, previous)) }
-    }
-  }
-
-  displaced.sorted_by(((item, version)) => (item.label[..], -Int(version.serial)))
-}
-
-fn keep_what_fits(take saved: Map<Text, Placed>, displaced: [Placed]) -> Map<Text, Placed> {
-  for (item, version) in displaced {
-    neighbors = saved.values().filter(it => it.1.number == version.number).map(it => it.0)
-    size = (neighbors + [item]).sum(it => "{it.line()}\n".size)
-    if not saved.has(item.label) and size <= 478 { saved[item.label] = (item, version) }
-  }
-
-  saved
-}
-
-fn unreadable_places(layout: Layout, sectors: [Sector]) -> List<Address> {
-  layout.shape.addresses().filter(address => {
-    sector.decode(sectors[layout.shape.position(address)], address) is none
-  })
-}
-
-fn with_out_of_date_homes_scratched(layout: Layout, sectors: [Sector]) -> List<Sector> {
-  var scratched = copy sectors
-  for home in Readable(layout, sectors).out_of_date_homes() {
-    scratched[layout.shape.position(layout.homes[home.number])] = sector.wiped
-  }
-
-  scratched
-}
-
-// The rules of `check`, as its tickets word them, except that an old copy never costs a label.
-fn model(layout: Layout, sectors: [Sector], takes_copies: Bool = true) -> Findings {
-  scratched = with_out_of_date_homes_scratched(layout, sectors)
-  readable = Readable(layout, scratched)
-  bad = unreadable_places(layout, scratched)
-  versions = readable.homes + readable.entries
-    .map(entry => entry.version)
-    .filter(version => readable.counts(version.serial))
-  displaced = readable.displaced(versions)
-  var lines = List<Text>(), copies = List<Version>()
-  for address in bad {
-    place = "{address.track}:{address.sector}"
-    some(page) = layout.homes.find(address) else {
-      lines.push("bad spare at {place}")
-      continue
-    }
-
-    if versions.any(version => version.number == page) {
-      lines.push("bad home at {place}, but page {page} is in the journal")
-    } else if takes_copies and readable.old_copy(page) is some(version) {
-      lines.push("bad home at {place}, so page {page} is taken from old commit {version.serial}")
-      copies.push(version)
-    } else {
-      lines.push("bad home at {place}, so page {page} is lost")
-    }
-  }
-
-  var saved = keep_what_fits(newest_items(versions + copies), displaced)
-  without_copies = keep_what_fits(newest_items(versions), displaced)
-  if not without_copies.keys().all(label => saved.has(label)) {
-    saved = keep_what_fits(newest_items(versions + copies), without_copies.values() + displaced)
-  }
-
-  lost =
-    readable.names().filter(serial => readable.matters(serial) and not readable.is_whole(serial))
-  if lost.max() is some(serial) {
-    lines.push("record {serial} is lost, so changes up to it may be missing")
-  }
-
-  Findings {
-    lines,
-    items: saved.values().map(it => it.0).sorted_by(item => item.label[..]),
-    has_loss: lines.any(line => line.contains("is lost") or line.contains("old commit")),
-  }
-}
 
 // Each description is used only once, so one from a torn commit is never among `committed`.
 data History { committed: List<Item> = [], puts: Int = 0 }
@@ -194,7 +71,7 @@ fn check_against_model(layout: Layout, sectors: [Sector]) -> (Survey, List<Item>
 
   expect found.disk_count() == saved.size
   expect Findings { lines: wording.damage(found), items: saved, has_loss: found.has_loss() }
-    == model(layout, sectors)
+    == rescue_model.findings(layout, sectors)
   (found, saved)
 }
 
@@ -207,7 +84,7 @@ fn check_rescue(layout: Layout, sectors: [Sector], latest: [Item], committed: [I
 
   // Old copies cost no label, list none twice and leave the exit code alone. They change nothing
   // unless a page would be lost.
-  without = model(layout, sectors, takes_copies: false)
+  without = rescue_model.findings(layout, sectors, takes_copies: false)
   expect without.items.all(item => saved.any(kept => kept.label == item.label))
   expect Set.of(saved.map(item => item.label)).size == saved.size
   expect found.has_loss() == without.has_loss
@@ -233,17 +110,14 @@ fn check_restored(
   latest: [Item],
   committed: [Item],
 ) {
-  expect served(layout, restored)
-    == served(layout, with_out_of_date_homes_scratched(layout, restored))
+  scratched = rescue_model.with_out_of_date_homes_scratched(layout, restored)
+  expect served(layout, restored) == served(layout, scratched)
   (_, saved) = check_against_model(layout, restored)
   expect saved.all(item => committed.has(item))
 
   // If the spares give all of them away, no old page is served and no loss is hidden.
   var noticed = copy current
-  for home in Readable(layout, restored).out_of_date_homes() {
-    position = layout.shape.position(layout.homes[home.number])
-    noticed[position] = restored[position]
-  }
+  for position in out_of_date_positions(layout, restored) { noticed[position] = restored[position] }
 
   pages = served(layout, noticed)
   for number, right in served(layout, current) {
