@@ -17,8 +17,51 @@ import ./sector { Page, Sector }
 import ./survey { Survey }
 import ./wording
 
+fn rescue_repeatedly(layout: Layout, seed: u32) {
+  var rng = random.new(seed), medium = FailingMedium(layout, seed), history = History {}
+  var earlier: List<List<Sector>> = [medium.cached]
+  for _ in 0..12 {
+    history.work_until_crash(edit medium, edit rng)
+    crashed = copy medium.cached
+    latest = listed(layout, crashed) else panic("a crash did damage")
+    committed = history.committed + latest
+    check_crash_is_no_loss(layout, crashed, latest)
+
+    for _ in 0..4 {
+      check_rescue(layout, with_scratches(layout, crashed, edit rng), latest, committed)
+    }
+
+    current = if rng.chance(0.3) { with_bad_spare(layout, crashed, edit rng) } else { crashed }
+    restored = with_homes_put_back(layout, current, earlier, edit rng)
+    check_restored(layout, current, restored, latest, committed)
+    earlier.push(crashed)
+
+    if wear_out_spare(edit medium, edit rng) { history.committed = committed }
+  }
+}
+
+test "after crashes and damage, salvage follows its rules and hides no loss" (seed: u32) {
+  var rng = random.new(seed)
+  rescue_repeatedly(small_layout(), seed)
+  rescue_repeatedly(Layout(random_shape(edit rng), :scattered), seed)
+}
+
 // Each description is used only once, so one from a torn commit is never among `committed`.
 data History { committed: List<Item> = [], puts: Int = 0 }
+
+// Ends with a kill or a power cut.
+fn History.work_until_crash(edit self, edit medium: FailingMedium, edit rng: random.Rng) {
+  layout = copy medium.layout
+  medium.operations_left = rng.below(25)
+  with Medium = edit medium {
+    {
+      var pager = Pager.open(layout)
+      @work(edit pager, edit rng)
+    } catch io.Error(_) {}
+  }
+
+  if rng.chance(0.6) { medium.cut_power() }
+}
 
 // Commits and idles until the medium fails. The items vary in size, so they overflow and move.
 fn History.work(edit self, edit pager: Pager, edit rng: random.Rng) {
@@ -46,6 +89,54 @@ fn History.work(edit self, edit pager: Pager, edit rng: random.Rng) {
   }
 }
 
+// Wipes anything from one sector to most of the disk.
+fn with_scratches(layout: Layout, sectors: [Sector], edit rng: random.Rng) -> List<Sector> {
+  var damaged = copy sectors
+  for _ in 0..[1, 2, 4, damaged.size][rng.below(4)] {
+    places = if rng.chance(0.5) { layout.spares } else { layout.homes }
+    damaged[random_position(layout, places, edit rng)] = sector.wiped
+  }
+
+  damaged
+}
+
+fn with_bad_spare(layout: Layout, sectors: [Sector], edit rng: random.Rng) -> List<Sector> {
+  var damaged = copy sectors
+  damaged[random_position(layout, layout.spares, edit rng)] = sector.wiped
+  damaged
+}
+
+// Puts some homes back to what they held on one of the earlier disks.
+fn with_homes_put_back(
+  layout: Layout,
+  sectors: [Sector],
+  earlier: [List<Sector>],
+  edit rng: random.Rng,
+) -> List<Sector> {
+  var restored = copy sectors
+  for _ in 0..[1, 4, layout.homes.size][rng.below(3)] {
+    home = random_position(layout, layout.homes, edit rng)
+    restored[home] = earlier[rng.below(earlier.size)][home]
+  }
+
+  restored
+}
+
+// Sometimes a spare goes bad for good, and the disk stays in use if recovery accepts it. Returns
+// whether that happened.
+fn wear_out_spare(edit medium: FailingMedium, edit rng: random.Rng) -> Bool {
+  worn = with_bad_spare(medium.layout, medium.cached, edit rng)
+  if not rng.chance(0.3) or listed(medium.layout, worn) is none { return false }
+  medium.cached = worn
+  medium.saved = worn
+  medium.unsynced.clear()
+  true
+}
+
+fn random_position(layout: Layout, places: [Address], edit rng: random.Rng) -> Size {
+  layout.shape.position(places[rng.below(places.size)])
+}
+
 // Returns what `list` prints, or none if it refuses the disk.
 fn listed(layout: Layout, sectors: [Sector]) -> List<Item>? {
   with Medium = Memory { sectors } {
@@ -56,6 +147,14 @@ fn listed(layout: Layout, sectors: [Sector]) -> List<Item>? {
       return none
     }
   }
+}
+
+// What a crash leaves is no loss, and a home is only bad if it was torn.
+fn check_crash_is_no_loss(layout: Layout, sectors: [Sector], latest: [Item]) {
+  found = with Medium = Memory { sectors } { Survey(layout) }
+  expect not found.has_loss()
+  expect found.bad_homes.all(home => unreadable_places(layout, sectors).has(home.address))
+  expect found.buckets.flat_map(page => page.items).sorted_by(item => item.label[..]) == latest
 }
 
 // Returns what `salvage` finds, and the disks in its new image.
@@ -125,74 +224,6 @@ fn check_restored(
   }
 
   check_rescue(layout, noticed, latest, committed)
-}
-
-fn random_position(layout: Layout, places: [Address], edit rng: random.Rng) -> Size {
-  layout.shape.position(places[rng.below(places.size)])
-}
-
-fn rescue_repeatedly(layout: Layout, seed: u32) {
-  var rng = random.new(seed), medium = FailingMedium(layout, seed), history = History {}
-  var earlier: List<List<Sector>> = [medium.cached]
-  for _ in 0..12 {
-    medium.operations_left = rng.below(25)
-    with Medium = edit medium {
-      {
-        var pager = Pager.open(layout)
-        history.work(edit pager, edit rng)
-      } catch io.Error(_) {}
-    }
-
-    if rng.chance(0.6) { medium.cut_power() }
-    latest = listed(layout, medium.cached) else panic("a crash did damage")
-    committed = history.committed + latest
-
-    // What a crash leaves is no loss, and a home is only bad if it was torn.
-    found = with Medium = Memory { sectors: medium.cached } { Survey(layout) }
-    expect not found.has_loss()
-    expect found.bad_homes.all(home => unreadable_places(layout, medium.cached).has(home.address))
-    expect found.buckets.flat_map(page => page.items).sorted_by(item => item.label[..]) == latest
-
-    for _ in 0..4 {
-      var damaged = copy medium.cached
-      for _ in 0..[1, 2, 4, damaged.size][rng.below(4)] {
-        places = if rng.chance(0.5) { layout.spares } else { layout.homes }
-        damaged[random_position(layout, places, edit rng)] = sector.wiped
-      }
-
-      check_rescue(layout, damaged, latest, committed)
-    }
-
-    var current = copy medium.cached
-    if rng.chance(0.3) {
-      current[random_position(layout, layout.spares, edit rng)] = sector.wiped
-    }
-
-    var restored = copy current
-    for _ in 0..[1, 4, layout.homes.size][rng.below(3)] {
-      home = random_position(layout, layout.homes, edit rng)
-      restored[home] = earlier[rng.below(earlier.size)][home]
-    }
-
-    check_restored(layout, current, restored, latest, committed)
-    earlier.push(medium.cached)
-
-    // Sometimes a spare goes bad for good, and the disk stays in use if recovery accepts it.
-    var worn = copy medium.cached
-    worn[random_position(layout, layout.spares, edit rng)] = sector.wiped
-    if rng.chance(0.3) and listed(layout, worn) is not none {
-      history.committed = committed
-      medium.cached = worn
-      medium.saved = worn
-      medium.unsynced.clear()
-    }
-  }
-}
-
-test "after crashes and damage, salvage follows its rules and hides no loss" (seed: u32) {
-  var rng = random.new(seed)
-  rescue_repeatedly(small_layout(), seed)
-  rescue_repeatedly(Layout(random_shape(edit rng), :scattered), seed)
 }
 
 // Changes one description at a time, so that disks move, and loses each entry of each change.
