@@ -1,7 +1,7 @@
 // Runs the pager beside a plain list of pages, on a medium that fails in every way that it may.
 import io
 import random
-import ./disks { blank_disk, filled, page_of, random_shape, small_layout }
+import ./disks { blank_disk, filled, page_of, small_and_drawn }
 import ./drive { Address }
 import ./layout { Layout }
 import ./medium { Medium }
@@ -182,9 +182,7 @@ fn crash_repeatedly(layout: Layout, seed: u32) {
 }
 
 fn crash_two_disks(seed: u32) {
-  var rng = random.new(seed)
-  crash_repeatedly(small_layout(), seed)
-  crash_repeatedly(Layout(random_shape(edit rng), :scattered), seed)
+  for layout in small_and_drawn(seed) { crash_repeatedly(layout, seed) }
 }
 
 test "through kills, failed syncs and power cuts, commits are whole and never lost" (seed: u32) {
@@ -231,9 +229,7 @@ fn interrupt_opening(layout: Layout, seed: u32) {
 }
 
 test "however often opening is interrupted, no commit comes back or is lost" (seed: u32) {
-  var rng = random.new(seed)
-  interrupt_opening(small_layout(), seed)
-  interrupt_opening(Layout(random_shape(edit rng), :scattered), seed)
+  for layout in small_and_drawn(seed) { interrupt_opening(layout, seed) }
 }
 
 // Here a commit that wasn't reported can vanish between two looks, until a writer has opened the
@@ -264,9 +260,7 @@ fn forget_repeatedly(layout: Layout, seed: u32) {
 }
 
 test "no commit is lost if what a failed sync left in memory is dropped at any read" (seed: u32) {
-  var rng = random.new(seed)
-  forget_repeatedly(small_layout(), seed)
-  forget_repeatedly(Layout(random_shape(edit rng), :scattered), seed)
+  for layout in small_and_drawn(seed) { forget_repeatedly(layout, seed) }
 }
 
 fn damage_each_sector(layout: Layout, seed: u32) {
@@ -294,7 +288,5 @@ fn damage_each_sector(layout: Layout, seed: u32) {
 }
 
 test "one damaged sector is reported or harmless, or looks like a torn last commit" (seed: u32) {
-  var rng = random.new(seed)
-  damage_each_sector(small_layout(), seed)
-  damage_each_sector(Layout(random_shape(edit rng), :scattered), seed)
+  for layout in small_and_drawn(seed) { damage_each_sector(layout, seed) }
 }

@@ -15,6 +15,12 @@ pub const small_shape = Shape {
 
 pub fn small_layout() -> Layout { Layout(small_shape, :scattered) }
 
+// The small disk, and one whose shape is drawn from the seed.
+pub fn small_and_drawn(seed: u32) -> List<Layout> {
+  var rng = random.new(seed)
+  [small_layout(), Layout(random_shape(edit rng), :scattered)]
+}
+
 // Anything from one track, one page or the fewest spares up to 8 tracks of 12 sectors. A move may
 // be free, end just as a sector starts, or take several turns.
 pub fn random_shape(edit rng: random.Rng) -> Shape {

@@ -5,7 +5,7 @@ import random
 import ./bucket { Item }
 import ./catalog { Change, Refusal }
 import ./crashes { FailingMedium }
-import ./disks { blank_disk, random_shape, small_layout }
+import ./disks { blank_disk, small_and_drawn }
 import ./drive { Address }
 import ./layout { Layout }
 import ./medium { Medium, Memory }
@@ -41,9 +41,7 @@ fn rescue_repeatedly(layout: Layout, seed: u32) {
 }
 
 test "after crashes and damage, salvage follows its rules and hides no loss" (seed: u32) {
-  var rng = random.new(seed)
-  rescue_repeatedly(small_layout(), seed)
-  rescue_repeatedly(Layout(random_shape(edit rng), :scattered), seed)
+  for layout in small_and_drawn(seed) { rescue_repeatedly(layout, seed) }
 }
 
 // Each description is used only once, so one from a torn commit is never among `committed`.
@@ -253,7 +251,5 @@ fn lose_each_entry(layout: Layout, seed: u32) {
 }
 
 test "whichever entry of an edit is lost, every disk from before it is saved" (seed: u32) {
-  var rng = random.new(seed)
-  lose_each_entry(small_layout(), seed)
-  lose_each_entry(Layout(random_shape(edit rng), :scattered), seed)
+  for layout in small_and_drawn(seed) { lose_each_entry(layout, seed) }
 }
