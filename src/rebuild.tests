@@ -4,12 +4,9 @@ import ./disks { blank_disk, small_layout }
 import ./medium { Medium, Memory }
 import ./new_disk
 import ./pager { Pager }
+import ./samples { version }
 
 with Medium = blank_disk()
-
-fn version(number: PageNumber, serial: Serial, items: [Item]) -> Version {
-  Version { number, serial, page: bucket.encode(Bucket { reach: 9, items }) }
-}
 
 fn left(
   pages: [Version],

@@ -1,45 +1,58 @@
-import ./sector { Entry, page_size }
-
-fn version(number: PageNumber, serial: Serial) -> Version {
-  Version { number, serial, page: [u8(serial); page_size] }
-}
-
-fn entry(serial: Serial, parent: Serial, commit_size: u16 = 1) -> Contents {
-  :entry(Entry { version: version(0, serial), parent, commit_size })
-}
+import ./samples { entry, scan_of, version }
 
 fn chain_of(spares: [Contents]) -> List<Serial> {
-  var scan = Map<Address, Contents>()
-  for track, contents in spares { scan[Address { track, sector: 0 }] = contents }
-  Records(scan).chain().map(record => record.serial)
+  Records(scan_of(spares)).chain().map(record => record.serial)
 }
 
 test "the chain follows links, wherever the entries are" {
-  expect chain_of([entry(2, 1, 2), :unused, :checkpoint(0), entry(2, 1, 2), entry(1, 0)])
-    == [2, 1, 0]
+  expect chain_of([
+    entry(2, parent: 1, size: 2),
+    :unused,
+    :checkpoint(0),
+    entry(2, parent: 1, size: 2),
+    entry(1, parent: 0),
+  ]) == [2, 1, 0]
 }
 
 test "commits from before the checkpoint are left out" {
-  expect chain_of([:checkpoint(0), entry(1, 0), :checkpoint(2), entry(3, 2)]) == [3, 2]
-  expect chain_of([:checkpoint(0), entry(1, 0), :checkpoint(2)]) == [2]
+  expect chain_of([:checkpoint(0), entry(1, parent: 0), :checkpoint(2), entry(3, parent: 2)])
+    == [3, 2]
+  expect chain_of([:checkpoint(0), entry(1, parent: 0), :checkpoint(2)]) == [2]
 }
 
 test "a commit that was cut short is left out, then and later" {
-  expect chain_of([:checkpoint(0), entry(1, 0), entry(2, 1, 2)]) == [1, 0]
-  expect chain_of([:checkpoint(0), entry(1, 0), entry(2, 1, 2), entry(3, 1)]) == [3, 1, 0]
+  expect chain_of([:checkpoint(0), entry(1, parent: 0), entry(2, parent: 1, size: 2)]) == [1, 0]
+  expect chain_of([
+    :checkpoint(0),
+    entry(1, parent: 0),
+    entry(2, parent: 1, size: 2),
+    entry(3, parent: 1),
+  ]) == [3, 1, 0]
 }
 
 test "a hole in the chain is damage, and not a reason to use an older chain" {
-  expect chain_of([:checkpoint(0), entry(1, 0), entry(3, 2)]) fails :lost_record(2)
-  expect chain_of([:checkpoint(0), entry(1, 0, 2), entry(2, 1)]) fails :lost_record(1)
-  expect chain_of([:checkpoint(0), entry(1, 0, 2), entry(2, 1, 2)]) fails :lost_record(1)
+  expect chain_of([:checkpoint(0), entry(1, parent: 0), entry(3, parent: 2)]) fails :lost_record(2)
+  expect chain_of([
+    :checkpoint(0),
+    entry(1, parent: 0, size: 2),
+    entry(2, parent: 1),
+  ]) fails :lost_record(1)
+  expect chain_of([
+    :checkpoint(0),
+    entry(1, parent: 0, size: 2),
+    entry(2, parent: 1, size: 2),
+  ]) fails :lost_record(1)
   expect chain_of([:unused]) fails :no_journal
 }
 
 test "records that no pager writes are refused" {
-  expect chain_of([entry(1, 2), entry(2, 1)]) fails :bad_record(1)
+  expect chain_of([entry(1, parent: 2), entry(2, parent: 1)]) fails :bad_record(1)
   expect chain_of([:checkpoint(1), :checkpoint(1)]) fails :bad_record(1)
-  expect chain_of([:checkpoint(0), entry(1, 0, 2), entry(1, 0, 3)]) fails :bad_record(1)
+  expect chain_of([
+    :checkpoint(0),
+    entry(1, parent: 0, size: 2),
+    entry(1, parent: 0, size: 3),
+  ]) fails :bad_record(1)
 }
 
 test "replay keeps each page's newest version" {

@@ -1,23 +1,14 @@
-import ./drive { Address }
-import ./sector { Contents, Entry, page_size }
-
-fn version(number: PageNumber, serial: Serial) -> Version {
-  Version { number, serial, page: [0; page_size] }
-}
-
-fn entry(serial: Serial, page: PageNumber, parent: Serial, size: u16 = 1) -> Contents {
-  :entry(Entry { version: version(page, serial), parent, commit_size: size })
-}
+import ./samples { entry, scan_of, version }
+import ./sector { Contents }
 
 // Takes the serial of each page's home, or none for a bad one.
 fn remains_of(spares: [Contents], homes: [Serial?]) -> Remains {
-  var scan = Map<Address, Contents>(), readable = List<Version>()
-  for track, contents in spares { scan[Address { track, sector: 0 }] = contents }
+  var readable = List<Version>()
   for number, home in homes {
     if home is some(serial) { readable.push(version(u16(number), serial)) }
   }
 
-  Remains(Records(scan), readable)
+  Remains(Records(scan_of(spares)), readable)
 }
 
 fn serials_in(pages: Map<PageNumber, Version>, page_count: Size) -> List<Serial?> {
@@ -36,43 +27,51 @@ fn copies_of(spares: [Contents], homes: [Serial?]) -> List<Serial?> {
 }
 
 test "a page comes from the journal or its home, whichever is newer" {
-  spares: List<Contents> = [:checkpoint(0), entry(1, 0, 0, 2), entry(1, 1, 0, 2), entry(2, 1, 1)]
+  spares: List<Contents> = [
+    :checkpoint(0),
+    entry(1, parent: 0, page: 0, size: 2),
+    entry(1, parent: 0, page: 1, size: 2),
+    entry(2, parent: 1, page: 1),
+  ]
   expect left_of(spares, [none, 1, 0, none]) == ([1, 2, 0, none], none)
-  expect left_of([:checkpoint(0), entry(1, 0, 0)], [2]) == ([2], 2)
+  expect left_of([:checkpoint(0), entry(1, parent: 0, page: 0)], [2]) == ([2], 2)
 }
 
 test "what's older than a readable checkpoint doesn't count, and isn't missed" {
-  spares: List<Contents> = [:checkpoint(0), entry(2, 0, 1), :checkpoint(3)]
+  spares: List<Contents> = [:checkpoint(0), entry(2, parent: 1, page: 0), :checkpoint(3)]
   expect left_of(spares, [none, 1]) == ([none, 1], none)
 }
 
 test "a torn commit is neither used nor lost, even with later commits" {
-  expect left_of([:checkpoint(0), entry(1, 0, 0, 2)], [0, 0]) == ([0, 0], none)
-  expect left_of([:checkpoint(0), entry(1, 0, 0, 2), entry(2, 1, 0)], [none, 0])
-    == ([none, 2], none)
+  expect left_of([:checkpoint(0), entry(1, parent: 0, page: 0, size: 2)], [0, 0]) == ([0, 0], none)
+  expect left_of(
+    [:checkpoint(0), entry(1, parent: 0, page: 0, size: 2), entry(2, parent: 0, page: 1)],
+    [none, 0],
+  ) == ([none, 2], none)
 }
 
 test "part of a commit is used if a link or a home names it" {
-  damaged: List<Contents> = [:checkpoint(0), entry(1, 0, 0, 2)]
+  damaged: List<Contents> = [:checkpoint(0), entry(1, parent: 0, page: 0, size: 2)]
   expect left_of(damaged, [0, 1]) == ([1, 1], 1)
-  expect left_of(damaged + [entry(2, 1, 1)], [0, 0]) == ([1, 2], 1)
+  expect left_of(damaged + [entry(2, parent: 1, page: 1)], [0, 0]) == ([1, 2], 1)
 
   // The link counts, though the commit that has it was torn.
-  expect left_of(damaged + [entry(2, 1, 1, 2)], [0, 0]) == ([1, 0], 1)
+  expect left_of(damaged + [entry(2, parent: 1, page: 1, size: 2)], [0, 0]) == ([1, 0], 1)
 }
 
 test "with no checkpoint every record matters, and the newest lost one is given" {
-  expect left_of([entry(1, 0, 0), entry(4, 1, 3)], [none, 0]) == ([1, 4], 3)
+  expect left_of([entry(1, parent: 0, page: 0), entry(4, parent: 3, page: 1)], [none, 0])
+    == ([1, 4], 3)
   expect left_of([], [0, 0]) == ([0, 0], 0)
   expect left_of([], [none, none]) == ([none, none], none)
 }
 
 test "a lost page's old copy is its newest, however many checkpoints have followed" {
   var spares: List<Contents> = [
-    entry(1, 0, 0),
-    entry(2, 0, 1),
+    entry(1, parent: 0, page: 0),
+    entry(2, parent: 1, page: 0),
     :checkpoint(3),
-    entry(4, 1, 3),
+    entry(4, parent: 3, page: 1),
     :checkpoint(5),
   ]
   if each(false, true) { spares.reverse() }
@@ -80,22 +79,31 @@ test "a lost page's old copy is its newest, however many checkpoints have follow
 }
 
 test "a page that's at home or in a commit that counts gets no old copy" {
-  spares: List<Contents> = [entry(1, 0, 0), entry(2, 1, 1), :checkpoint(3), entry(4, 1, 3)]
+  spares: List<Contents> = [
+    entry(1, parent: 0, page: 0),
+    entry(2, parent: 1, page: 1),
+    :checkpoint(3),
+    entry(4, parent: 3, page: 1),
+  ]
   expect copies_of(spares, [each(0, 1), none]) == [none, none]
 }
 
 test "a torn commit gives no old copy, whatever has followed it" {
-  later: List<Contents> = each([], [entry(3, 2, 1)], [:checkpoint(4)])
-  spares: List<Contents> = [entry(1, 0, 0), entry(2, 0, 1, 3), entry(2, 1, 1, 3)]
+  later: List<Contents> = each([], [entry(3, parent: 1, page: 2)], [:checkpoint(4)])
+  spares: List<Contents> = [
+    entry(1, parent: 0, page: 0),
+    entry(2, parent: 1, page: 0, size: 3),
+    entry(2, parent: 1, page: 1, size: 3),
+  ]
   remains = remains_of(spares + later, [none, none])
   expect (remains.pages.get(0) else remains.old_copies[0]).serial == 1
   expect not remains.pages.has(1) and not remains.old_copies.has(1)
 }
 
 test "part of an old commit gives a copy only if a link or a home names it" {
-  part: List<Contents> = [entry(1, 0, 0, 2), :checkpoint(3)]
+  part: List<Contents> = [entry(1, parent: 0, page: 0, size: 2), :checkpoint(3)]
   expect copies_of(part, [none, 1]) == [1, none]
-  expect copies_of(part + [entry(2, 1, 1)], [none, 2]) == [1, none]
+  expect copies_of(part + [entry(2, parent: 1, page: 1)], [none, 2]) == [1, none]
   expect copies_of(part, [none, 2]) == [none, none]
 }
 
@@ -105,15 +113,23 @@ fn displacements_of(spares: [Contents], homes: [Serial?]) -> List<(Serial, Seria
 }
 
 test "a displacement's previous version is from the home or a commit that counts" {
-  part: List<Contents> = [entry(1, 0, 0), :checkpoint(2), entry(5, 0, 4, 2), entry(6, 0, 5)]
+  part: List<Contents> = [
+    entry(1, parent: 0, page: 0),
+    :checkpoint(2),
+    entry(5, parent: 4, page: 0, size: 2),
+    entry(6, parent: 5, page: 0),
+  ]
   expect displacements_of(part, [1]) == [(5, 1)]
-  expect displacements_of(part + [entry(4, 0, 2)], [1]) == [(5, 4)]
+  expect displacements_of(part + [entry(4, parent: 2, page: 0)], [1]) == [(5, 4)]
 
   // Not from a torn commit, an old copy, a home that's as new, or another page.
-  expect displacements_of(part + [entry(3, 0, 2, 2)], [1]) == [(5, 1)]
+  expect displacements_of(part + [entry(3, parent: 2, page: 0, size: 2)], [1]) == [(5, 1)]
   expect displacements_of(part, [each(none, 5, 6), 1]) == []
 }
 
 test "a commit that's whole or torn has no displacements" {
-  expect displacements_of([:checkpoint(0), entry(1, 0, 0), entry(2, 0, 1, 2)], [0]) == []
+  expect displacements_of(
+    [:checkpoint(0), entry(1, parent: 0, page: 0), entry(2, parent: 1, page: 0, size: 2)],
+    [0],
+  ) == []
 }
