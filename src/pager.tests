@@ -1,7 +1,7 @@
+import io
 import ./disks { blank_disk, filled, page_of, small_layout, small_shape }
-import ./medium { PowerLost }
-import ./power_cut { PowerCut }
 import ./sector { Sector }
+import ./tears { KeepsBackHalves, tear_a_commit }
 
 with Medium = blank_disk()
 
@@ -103,33 +103,10 @@ test "opening to write frees a spare that can't be read, even one that's already
     == [(torn, spoiled), (torn, [0; 512]), (torn, sector.encode(:unused, spare))]
 }
 
-// Loses power in one write, and keeps only the back half of it.
-type TearsFront { sectors: List<Sector>, writes_left: Int }
-
-TearsFront is Medium {
-  fn read(self, position: Size) -> Sector { @sectors[position] }
-
-  fn write(edit self, position: Size, bytes: Sector) {
-    is_torn = @writes_left == 0
-    @writes_left -= 1
-    from = if is_torn { 256 } else { 0 }
-    @sectors[position][from..].copy_from(bytes[from..])
-    if is_torn { fail PowerLost {} }
-  }
-
-  fn sync(self) {}
-  fn refresh(self, position: Size) -> Sector { @sectors[position] }
-}
-
 test "a torn commit doesn't come back if the power fails again as its spare is freed" {
-  var pager = Pager.open(small_layout()), page = page_of(0)
-  page[0] = 1
-  with Medium = PowerCut { writes_left: 0 } {
-    expect pager.commit(Map.of_pairs([(u16(1), page)])) fails PowerLost {}
-  }
-
-  with Medium = TearsFront { sectors: copy Medium.sectors, writes_left: each(0..3) } {
-    expect Pager.open(small_layout()) fails PowerLost {}
+  tear_a_commit()
+  with Medium = KeepsBackHalves { sectors: copy Medium.sectors, whole_writes: each(0..3) } {
+    expect Pager.open(small_layout()) fails io.Error { .. }
     expect reopened(1) == page_of(0)
   }
 }
