@@ -60,6 +60,7 @@ claim never uses image.open_to_rescue except [examine]
 data Usage { image: Text, command: CommandOf<Text, Words, Text, Text> }
 
 // The same command line, with its files, and with the words after put's label as they were typed.
+// `read_options` says why there are two.
 data Options { image: cli.File, command: Command }
 type Command = CommandOf<cli.AnyText, cli.Rest, cli.FileOrDash, cli.File>
 
@@ -133,12 +134,20 @@ fn main() -> u8 {
   0
 }
 
-// Before a `cli.Rest`, a Text refuses a label such as -3, and an AnyText takes a mistyped option
-// for one. A Rest is also optional. So the help and the checks come from Usage.
+// Parses the command line as a Usage for the help and the errors, and then as Options for the
+// values. With only one shape, `put` would go wrong:
+//
+// - A plain list of words, as in Usage, takes the -h in `put C Type setup -h` as a call for help,
+//   and drops the -- from `put C Doom -- demo`. Only a `cli.Rest` keeps them.
+// - A Rest, as in Options, may be empty. So the help would call the description optional, and
+//   `put C` wouldn't be told that it has too few arguments.
+// - No type of label is right before a Rest. A Text refuses `put -3 text`, and an AnyText lets
+//   `put -A text` store a disk, where it should report an unknown option.
 fn read_options() -> Options {
   var args = Env.args().map(arg => "{arg}")
 
-  // The options end at put's label. If its first word is an option, nothing after that matters.
+  // A -- after put's label keeps Usage from looking for options in the description. If that word is
+  // really an option, it ends the parse first.
   if args is [_, "put", first, ..] and first != "--" { args.insert(3, "--") }
   _ = cli.parse<Usage>("floppy", args)
   cli.read<Options>("floppy")
