@@ -1,4 +1,4 @@
-# What the scripts of rescues share. It has no #!, so it isn't run as a test.
+# What the scripts on the largest disk share. It has no #!, so it isn't run as a test.
 
 # exits_with CODE ARGUMENTS... runs $PROGRAM, and leaves what it printed in `out` and `errors`.
 exits_with() {
